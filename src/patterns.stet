@@ -1,8 +1,7 @@
 // The paths in a rules file. A pattern covers each path that it matches, and all that is below.
 import glob
 
-// The names of the pattern, split at each `**`. So `a/**/b/c` has the head [a] and the runs [[b,
-// c]].
+// The names of the pattern, split at each `**`. In `a/**/b/c`, the head is a, and b/c is a run.
 pub type Pattern { head: List<Text>, runs: List<List<Text>> }
 
 // Returns none unless `text` is a path below the archive's top, or "." for the top itself.

@@ -1,0 +1,32 @@
+test "comments, blank lines, tabs and a Windows editor's marks are allowed" {
+  rules = parse("\u{feff}# the rules\r\n\r\n  644\t0755  .\r\nkeep 2750 Prompt Books/#1 \r\n")
+  expect rules.map(rule => (rule.line_number, rule.spelling()))
+    == [(3, "644 755 ."), (4, "keep 2750 Prompt Books/#1")]
+}
+
+test "a mistake is reported with its line" {
+  expect parse("\n" + each("644", "644 755", "644 contracts")) fails BadRule {
+    line_number: 2,
+    mistake: :incomplete,
+  }
+
+  expect parse(each("64 755 a", "644 758 a", "contracts 600 700")) fails BadRule {
+    line_number: 1,
+    mistake: :bad_mode,
+  }
+
+  expect parse("644 755 ../a") fails BadRule { line_number: 1, mistake: :bad_path }
+}
+
+test "the last rule that covers a path decides it" {
+  rules = parse("600 700 shows/lear\n444 555 shows\n600 700 **/contracts\n")
+  expect deciding(rules, "shows/lear/book.pdf")?.line_number == 2
+  expect deciding(rules, "shows/lear/contracts/lead.pdf")?.line_number == 3
+  expect deciding(rules, each("", "publicity")) is none
+}
+
+test "a star doesn't cover the archive's top" { expect deciding(parse("644 755 *"), "") is none }
+
+test "any text is parsed or refused without a crash" (text: Text) {
+  _ = parse(text) catch _ {}
+}
