@@ -1,0 +1,75 @@
+// Decides which modes to change and in what order, given the mode that's wanted for each name.
+import ./modes { Mode }
+import ./tree { Account, Entry, Problem }
+
+// What's wanted for one name.
+pub data Wish {
+  entry: Entry,
+  resting: Mode,           // its mode, or the one that it had before it was opened
+  asked: Mode?,            // none if it's to stay as it is
+  rule_line: Int? = none,  // the rule that decides it
+}
+
+pub fn Wish.wanted(self) -> Mode { @asked else @resting }
+
+// The wishes for all the names of one file or folder that were found.
+pub type Names = List<Wish> where it.size > 0
+
+pub data Change { names: Names, to: Mode }
+
+pub fn Change.entry(self) -> read Entry { @names[0].entry }
+
+pub data Plan {
+  changes: List<Change> = [],  // in the order to make them
+  held: List<Names> = [],      // the files that stay as they are because of their hard links
+  problems: List<Problem> = [],
+}
+
+pub fn disagree(names: Names) -> Bool { names.any(name => name.wanted() != names[0].wanted()) }
+
+// A folder's link count is about its subfolders, since it can only have one name.
+pub fn name_count(entry: Entry) -> Int {
+  if entry.is_folder { 1 } else { entry.links }
+}
+
+pub fn are_all_found(names: Names) -> Bool {
+  names.all(name => name_count(name.entry) == names.size)
+}
+
+type Verdict = leave | hold | change(Mode)
+
+fn judge(names: Names) -> Verdict {
+  if disagree(names) { return :hold }
+  if not are_all_found(names) {
+    return if names.any(name => name.asked is not none) { :hold } else { :leave }
+  }
+
+  // An opened folder may have the wanted mode by chance. Keeping that is a change to record.
+  first = names[0]
+  wanted = first.wanted()
+  if wanted == first.entry.mode and wanted == first.resting { :leave } else { :change(wanted) }
+}
+
+pub fn make(wishes: [Wish], account: Account) -> Plan {
+  var plan = Plan {}
+  for _, group in wishes.group_by(wish => wish.entry.identity) {
+    names = Names.of(group) else panic("no group is empty")
+    match judge(names) {
+      :leave => {}
+      :hold => plan.held.push(names)
+      :change(to) => if account.obstacle(names[0].entry, to) is some(trouble) {
+        plan.problems.push(Problem { path: names[0].entry.path, trouble })
+      } else {
+        plan.changes.push(Change { names, to })
+      }
+    }
+  }
+
+  sort_bottom_up(edit plan.changes)
+  plan
+}
+
+// Puts the files first, and then each folder before the one that holds it, whose path is shorter.
+fn sort_bottom_up(edit changes: List<Change>) {
+  changes.sort_by(change => (change.entry().is_folder, -change.entry().path.size))
+}
