@@ -2,6 +2,8 @@
 import cli
 import io
 import system
+import ./preview
+import ./report { Report }
 import ./rules
 
 // Brings an archive's permissions in line with its rules.
@@ -17,7 +19,17 @@ data Preview {
 Options is cli.Cli { command as "COMMAND" }
 Preview is cli.Cli { rules as "--rules FILE" }
 
-fn preview(rules_file: Path) { _ = rules.parse(io.read_text(rules_file)) }
+const needs_attention: u8 = 1
+const not_started: u8 = 2
+const stopped_partway: u8 = 3
+
+fn run(command: Command) -> Report {
+  match command {
+    :preview(archive, flags) => {
+      preview.run(archive.path(), rules.parse(io.read_text(flags.rules.path())))
+    }
+  }
+}
 
 fn complain(exit_code: u8, message: Str) -> u8 {
   io.report(exit_code, "permrepair: {system.unquoted_line(message)}")
@@ -25,14 +37,17 @@ fn complain(exit_code: u8, message: Str) -> u8 {
 
 fn main() -> u8 {
   options = cli.read<Options>("permrepair") catch e { return cli.report(e) }
-  :preview(_, flags) = options.command
-  preview(flags.rules.path()) catch e {
+  outcome = run(options.command) catch e {
     return match e {
       rules.BadRule(bad) =>
-        complain(2, "line {bad.line_number} of the rules: {bad.mistake.message}")
-      io.Error(error) => complain(2, "{error}")
+        complain(not_started, "line {bad.line_number} of the rules: {bad.mistake.message}")
+      io.Error(error) => complain(not_started, "{error}")
     }
   }
 
-  0
+  io.with_stdout(add => add(outcome.text())) catch e {
+    return complain(stopped_partway, "the report is incomplete: {e}")
+  }
+
+  if outcome.needs_attention() { needs_attention } else { 0 }
 }

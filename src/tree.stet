@@ -21,11 +21,7 @@ pub fn child_path(folder: Str, name: Str) -> Text {
   if folder.is_empty() { name } else { "{folder}/{name}" }
 }
 
-pub type Trouble =
-  | unreadable(system.FsError)
-  | mounted_twice
-  | not_owner
-  | not_in_group
+pub type Trouble = unreadable(system.FsError) | mounted_twice | not_owner | not_in_group
 
 // Something that the archivist has to look at.
 pub data Problem { path: Text, trouble: Trouble }

@@ -1,7 +1,14 @@
 const archivist = Account { user: 1000, groups: [50] }
 
 fn folder(mode: Mode, owner: Int = 1000, group: Int = 50) -> Entry {
-  Entry { path: "a", is_folder: true, identity: Identity { device: 1, inode: 1 }, mode, owner, group }
+  Entry {
+    path: "a",
+    is_folder: true,
+    identity: Identity { device: 1, inode: 1 },
+    mode,
+    owner,
+    group,
+  }
 }
 
 test "only the owner or root can change a mode" {

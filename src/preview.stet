@@ -1,0 +1,22 @@
+// Shows what a repair would do, from what can be seen without opening any folder.
+import ./goals
+import ./plan
+import ./report { Report }
+import ./rules { Rule }
+import ./survey
+
+pub fn run(archive: Path, take rules: List<Rule>) -> Report {
+  seen = survey.look(archive)
+  wishes = goals.by_rules(rules, seen.entries + seen.shut)
+  planned = plan.make(wishes, seen.account)
+  Report {
+    action: :preview,
+    changed: planned.changes,
+    held: planned.held,
+    problems: seen.problems + planned.problems,
+    skipped: seen.skipped,
+    shut: seen.shut,
+    unused_rules: goals.unused_rules(rules, wishes),
+    rules,
+  }
+}
