@@ -32,3 +32,8 @@ pub fn build(layout: Str) {
 pub fn chmod(digits: Str, name: Str) {
   file_details.chmod(path_of(name), modes.parse(digits) else panic("the test's mode is valid"))
 }
+
+pub fn mode_of(name: Str) -> Text {
+  metadata = file_details.metadata(path_of(name), false) else panic("the test's file exists")
+  metadata.mode.to_radix(8, 3)
+}

@@ -103,6 +103,10 @@ fn describe_trouble(trouble: Trouble) -> Text {
     :mounted_twice => "not entered, since the same folder was found under another name"
     :not_owner => "not changed, since it belongs to another account"
     :not_in_group => "not changed, since only a member of its group can set its set-group-ID bit"
+    :changed_meanwhile => "not changed, since something else changed or moved it during the run"
+    :replaced_during_change => "replaced just as it was changed, so check the new file's mode"
+    :refused(reason) => "couldn't be changed: {reason}"
+    :not_kept(actual) => "the disk didn't keep the new mode, and it's now {octal(actual)}"
   }
 }
 

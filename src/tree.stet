@@ -21,7 +21,15 @@ pub fn child_path(folder: Str, name: Str) -> Text {
   if folder.is_empty() { name } else { "{folder}/{name}" }
 }
 
-pub type Trouble = unreadable(system.FsError) | mounted_twice | not_owner | not_in_group
+pub type Trouble =
+  | unreadable(system.FsError)
+  | mounted_twice
+  | not_owner
+  | not_in_group
+  | changed_meanwhile
+  | replaced_during_change
+  | refused(system.FsError)
+  | not_kept(actual: Mode)
 
 // Something that the archivist has to look at.
 pub data Problem { path: Text, trouble: Trouble }

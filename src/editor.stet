@@ -1,0 +1,71 @@
+// The only code that changes a mode in the archive. It first checks that the file is still as it
+// was surveyed, and afterward that the mode took.
+import file_details
+import io
+import unix { FileControl }
+import ./modes { Mode }
+import ./plan { Change }
+import ./survey
+import ./tree { Entry, Trouble }
+
+// Returns why the change wasn't made, if it wasn't.
+pub fn change_mode(top: io.Folder, change: Change) -> Trouble? {
+  entry = change.entry()
+  {
+    for name in change.names[1..] {
+      if not is_unchanged(name.entry, look_again(top, name.entry.path)) {
+        return :changed_meanwhile
+      }
+    }
+
+    if entry.path.is_empty() { return change_in(top, "", entry, change.to) }
+    top.with_parent(entry.path, (parent, name) => change_in(parent, name, entry, change.to))
+  } catch e {
+    if e.reason is :missing | :link | :not_folder { :changed_meanwhile } else { :refused(e.reason) }
+  }
+}
+
+// An empty name is the folder itself. If the name has become a symbolic link, it isn't followed.
+fn change_in(folder: io.Folder, name: Str, surveyed: Entry, to: Mode) -> Trouble? {
+  if not is_unchanged(surveyed, look_again(folder, name)) { return :changed_meanwhile }
+  file_details.set_metadata(folder, name, mode: to)
+  after = look_again(folder, name)
+  if after.identity != surveyed.identity { return :replaced_during_change }
+  if after.mode != to { :not_kept(after.mode) } else { none }
+}
+
+fn look_again(folder: io.Folder, path: Str) -> Entry {
+  if path.is_empty() {
+    return survey.entry_of(path, file_details.metadata_of(folder))
+  }
+
+  metadata = file_details.metadata_in(folder, path) else fail folder.error(path, :missing)
+  survey.entry_of(path, metadata)
+}
+
+fn is_unchanged(surveyed: Entry, now: Entry) -> Bool {
+  if now.identity != surveyed.identity or now.mode != surveyed.mode { return false }
+  if surveyed.is_folder { return now.is_folder }
+
+  // A link that was removed here and made elsewhere leaves the count as it was, but not this time.
+  now.links == surveyed.links and (now.links == 1 or now.status_changed == surveyed.status_changed)
+}
+
+// A shut top can't be opened as a handle, so this one change goes by the archivist's own path.
+pub fn change_top_mode(archive: Path, change: Change) {
+  if not is_unchanged(change.entry(), survey.top_entry(archive)) {
+    fail io.error(archive, :changed)
+  }
+
+  file_details.chmod(file_details.resolve_link(archive), change.to)
+}
+
+// Makes the changed modes on a folder's disk survive a power cut.
+pub fn sync_disk(folder: io.Folder) {
+  match FileControl.sync_filesystem(folder.handle) {
+    // :invalid is from a disk that has no such sync, such as a network share.
+    :done | :failed(:invalid) => {}
+    :failed(reason) => fail folder.error("", reason)
+    :timed_out | :canceled | :malformed => fail folder.error("", :other)
+  }
+}

@@ -1,0 +1,25 @@
+import ./tree { Identity }
+
+fn folder(mode: Mode, inode: Int = 1) -> Entry {
+  Entry { path: "a", is_folder: true, identity: Identity { device: 1, inode }, mode }
+}
+
+fn record(from: Mode, to: Mode) -> Record { Record { key: key_of(folder(from)), from, to } }
+
+test "an opened folder rests at its earlier mode until it's settled" {
+  var history = History()
+  history.note(:changing(:open, [record(0o300, 0o700)]))
+  expect history.resting_mode(folder(0o700)) == 0o300
+  expect history.resting_mode(folder(0o750)) == 0o750
+  expect history.resting_mode(folder(0o700, inode: 2)) == 0o700
+
+  history.note(:settled([key_of(folder(0o700))]))
+  expect history.resting_mode(folder(0o700)) == 0o700
+}
+
+test "the first real repair of a name is the one that's kept" {
+  var history = History()
+  history.note(:changing(:repair, [record(0o300, 0o300), record(0o777, 0o555)]))
+  history.note(:changing(each(Purpose.all), [record(0o700, 0o555)]))
+  expect history.repaired.values() == [record(0o777, 0o555)]
+}

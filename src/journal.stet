@@ -1,0 +1,71 @@
+// The journal file. Each line is one event, as a checksum, a space and JSON. A line is synced
+// before the next is written, so only the last can be torn, and nothing was done on the strength
+// of that one.
+import crc
+import io
+import json
+import system
+import ./history { Event, History, Start }
+
+// Other runs with the same journal wait until this is dropped.
+pub type Journal { pub readonly start: Start, pub readonly history: History, log: io.Appender }
+
+pub type Unusable = not_a_journal | damaged(line_number: Int)
+
+// Makes a new journal, and fails if the name is taken.
+pub fn create(path: Path, take start: Start) {
+  system.private_file_modes()  // It lists the names in private folders.
+  io.save_new(path, encode(:started(start)))
+}
+
+pub fn open(path: Path) -> Journal {
+  if not io.exists(path) { fail io.error(path, :missing) }  // An appender would create it.
+  var log = io.open_appender(path)
+  contents = decode(log.file.read_all())
+  log.cut_to(contents.intact_size)
+  Journal { start: contents.start, history: contents.history, log }
+}
+
+// Returns once the event would survive a power cut.
+pub fn Journal.add(edit self, event: Event) {
+  @log.add(encode(event))
+  @log.sync()
+  @history.note(event)
+}
+
+fn encode(event: Event) -> Text {
+  body = json.encode(event)
+  "{checksum(body)} {body}\n"
+}
+
+fn checksum(body: [u8]) -> Text { crc.crc32(0, body).hex(8) }
+
+// Returns a line's JSON, if it's as it was written.
+fn checked_body(line: [u8]) -> [u8]? {
+  (sum, rest) = line.cut(' ')
+  body = try rest
+  if sum == checksum(body).bytes { body } else { none }
+}
+
+data Contents { start: Start, history: History, intact_size: Size }
+
+fn decode(bytes: [u8]) -> Contents {
+  var start: Start? = none, history = History(), intact_size = 0
+  var first_bad_line: Int? = none
+  lines = bytes.split('\n').list()
+  for index, line in lines[..lines.size - 1] {  // What follows the last line break is torn.
+    body = checked_body(line) else {
+      first_bad_line = first_bad_line else (index + 1)
+      continue
+    }
+
+    // With a good line after it, a bad one isn't a torn write, and may have held old modes.
+    if first_bad_line is some(line_number) { fail Unusable.damaged(line_number) }
+    event = json.decode_saved<Event>(body) catch _ { fail Unusable.damaged(index + 1) }
+    if index == 0 and event is :started(first) { start = first }
+    history.note(event)
+    intact_size += line.size + 1
+  }
+
+  Contents { start: start else fail Unusable.not_a_journal, history, intact_size }
+}
