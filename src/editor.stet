@@ -69,3 +69,11 @@ pub fn sync_disk(folder: io.Folder) {
     :timed_out | :canceled | :malformed => fail folder.error("", :other)
   }
 }
+
+// Makes a folder's own mode survive a power cut.
+pub fn sync_folder(folder: io.Folder) {
+  match Disk.sync(folder.handle, true) {
+    :done | :failed(:invalid) => {}
+    :failed(reason) => fail folder.error("", reason)
+  }
+}

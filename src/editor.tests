@@ -2,6 +2,7 @@ import system { FakeDisk }
 import unix { FakeProcess, FileInfo }
 import ./fixtures { build, chmod, mode_of }
 import ./goals
+import ./history { History }
 import ./plan
 import ./rules
 
@@ -10,7 +11,8 @@ with Fs, Disk, FileInfo, FileControl = FakeDisk.new(), Process = FakeProcess.new
 // Plans to change archive/show/a from 666 to 444, and makes that change after `meanwhile`.
 fn change_after(meanwhile: fn() fails io.Error) -> Trouble? {
   seen = survey.look("archive")
-  planned = plan.make(goals.by_rules(rules.parse("444 keep ."), seen.entries), seen.account)
+  wishes = goals.by_rules(rules.parse("444 keep ."), seen.entries, History())
+  planned = plan.make(wishes, seen.account)
   expect planned.changes.size == 1
   meanwhile()
   change_mode(io.Folder.open_to_edit("archive"), planned.changes[0])

@@ -1,11 +1,12 @@
 // Works out the mode that's wanted for each name.
+import ./history { History }
 import ./plan { Wish }
 import ./rules { Rule }
 import ./tree { Entry }
 
-pub fn by_rules(all_rules: [Rule], entries: [Entry]) -> List<Wish> {
+pub fn by_rules(all_rules: [Rule], entries: [Entry], past: History) -> List<Wish> {
   entries.map(entry => {
-    resting = entry.mode
+    resting = past.resting_mode(entry)
     rule = rules.deciding(all_rules, entry.path) else return Wish { entry, resting, asked: none }
     asked = if entry.is_folder { rule.folder_mode } else { rule.file_mode }
     Wish { entry, resting, asked, rule_line: rule.line_number }

@@ -2,6 +2,8 @@
 import cli
 import io
 import system
+import ./commands
+import ./journal
 import ./preview
 import ./report { Report }
 import ./rules
@@ -11,13 +13,20 @@ data Options { command: Command }
 
 type Command =
   | preview(archive: cli.File, Preview)  // show what would change, and change nothing
+  | apply(archive: cli.File, Apply)      // repair the archive, and record its old modes
 
 data Preview {
   rules: cli.File,  // the rules, one to a line: FILE-MODE FOLDER-MODE PATH
 }
 
+data Apply {
+  rules: cli.File,    // the rules, one to a line: FILE-MODE FOLDER-MODE PATH
+  journal: cli.File,  // a new file outside the archive, for the old modes
+}
+
 Options is cli.Cli { command as "COMMAND" }
 Preview is cli.Cli { rules as "--rules FILE" }
+Apply is cli.Cli { rules as "--rules FILE", journal as "--journal FILE" }
 
 const needs_attention: u8 = 1
 const not_started: u8 = 2
@@ -28,6 +37,21 @@ fn run(command: Command) -> Report {
     :preview(archive, flags) => {
       preview.run(archive.path(), rules.parse(io.read_text(flags.rules.path())))
     }
+    :apply(archive, flags) => {
+      commands.apply(archive.path(), io.read_text(flags.rules.path()), flags.journal.path())
+    }
+  }
+}
+
+table describe_refusal(refusal: commands.Refusal) -> Str {
+  :journal_exists         => "the journal already exists: name a new one, or use resume or undo"
+  :journal_inside_archive => "the journal has to be outside the archive"
+}
+
+fn describe_unusable(unusable: journal.Unusable) -> Text {
+  match unusable {
+    :not_a_journal => "the file after --journal isn't a journal"
+    :damaged(line_number) => "line {line_number} of the journal is damaged"
   }
 }
 
@@ -41,6 +65,10 @@ fn main() -> u8 {
     return match e {
       rules.BadRule(bad) =>
         complain(not_started, "line {bad.line_number} of the rules: {bad.mistake.message}")
+      commands.Refusal(refusal) => complain(not_started, describe_refusal(refusal))
+      journal.Unusable(unusable) => complain(not_started, describe_unusable(unusable))
+      commands.Stopped(stop) =>
+        complain(stopped_partway, "stopped partway, so use resume or undo: {stop.cause}")
       io.Error(error) => complain(not_started, "{error}")
     }
   }

@@ -1,6 +1,6 @@
 // These tests run the real main on a simulated machine.
-import server/scenarios { CommandResult, run_command, write_file }
-import ./fixtures { build }
+import server/scenarios { CommandResult, main_host, read_file, run_command, write_file }
+import ./fixtures { build, mode_of }
 
 fn with_tool(scene: fn()) { scenarios.run(main, autostart: false, scene) }
 
@@ -86,5 +86,86 @@ test "a preview shows the changes, the held files and the folders it can't see i
       """
     expect run_command("preview archive --rules rules")
       == CommandResult { exit_code: 1, stdout: expected }
+  })
+}
+
+// Returns a layout with the modes that its files and folders have now, and without its links.
+fn modes_now(layout: Str) -> Text {
+  main_host().edit_disk(disk => disk.ignores_modes = true)
+  var lines = List<Text>()
+  for line in layout.lines() {
+    if line.words().list() is [_, name] { lines.push("{mode_of(name)} {name}") }
+  }
+
+  main_host().edit_disk(disk => disk.ignores_modes = false)
+  lines.join("\n")
+}
+
+const apply = "apply archive --rules rules --journal journal"
+
+const repaired_theater = """
+  755 archive/
+  700 archive/contracts/
+  666 archive/contracts/lead.pdf
+  555 archive/finished/
+  555 archive/finished/lear/
+  444 archive/finished/lear/book.pdf
+  755 archive/publicity/
+  644 archive/publicity/poster.tif
+  640 archive/publicity/still.tif
+  300 archive/workshop/
+  666 archive/workshop/sketch.png
+  777 elsewhere/
+  666 elsewhere/diary
+  """
+
+test "a repair goes into shut folders, and leaves held files and what's outside" with scenarios {
+  with_theater(() => {
+    outcome = run_command(apply)
+    expect outcome.exit_code == 1 and outcome.stderr == ""
+    expect outcome.stdout.contains("  000 -> 555  finished/\n  300 -> 555  finished/lear/\n")
+    expect outcome.stdout.ends_with("\n6 changed, 2 held, 0 problems, 2 skipped.\n")
+    expect modes_now(theater) == repaired_theater
+    expect mode_of("journal") == "600"
+  })
+}
+
+test "a link in a shut folder is found before its file is changed" with scenarios {
+  with_tool(() => {
+    build("755 archive/\n666 archive/a\n000 archive/shut/\nhard archive/shut/b archive/a")
+    (shut_rule, expected) = each(("644", "644"), ("600", "666"))
+    write_file("rules", "644 keep .\n{shut_rule} keep shut")
+    expect run_command("preview archive --rules rules").stdout.contains("2 names, with 1 found")
+    expect run_command(apply).exit_code == if expected == "644" { 0 } else { 1 }
+    expect mode_of("archive/a") == expected and mode_of("archive/shut") == "000"
+  })
+}
+
+test "rules can shut every folder, and a later run opens them again" with scenarios {
+  with_tool(() => {
+    layout = "777 archive/\n777 archive/a/\n777 archive/a/b"
+    build(layout)
+    write_file("rules", "000 000 .")
+    expect run_command(apply).exit_code == 0
+    expect modes_now(layout) == layout.replace("777", "000")
+
+    write_file("rules", "777 777 .")
+    expect run_command("apply archive --rules rules --journal second").exit_code == 0
+    expect modes_now(layout) == layout
+  })
+}
+
+test "a journal that exists or is in the archive is refused" with scenarios {
+  with_theater(() => {
+    before = modes_now(theater)
+    build("soft shortcut archive/contracts")
+    expect run_command("apply archive --rules rules --journal {each("archive", "shortcut")}/j")
+      == refusal("the journal has to be outside the archive")
+
+    write_file("journal", "last year's")
+    expect run_command(apply)
+      == refusal("the journal already exists: name a new one, or use resume or undo")
+    expect read_file("journal") == "last year's"
+    expect modes_now(theater) == before
   })
 }

@@ -1,5 +1,6 @@
 // Shows what a repair would do, from what can be seen without opening any folder.
 import ./goals
+import ./history { History }
 import ./plan
 import ./report { Report }
 import ./rules { Rule }
@@ -7,7 +8,7 @@ import ./survey
 
 pub fn run(archive: Path, take rules: List<Rule>) -> Report {
   seen = survey.look(archive)
-  wishes = goals.by_rules(rules, seen.entries + seen.shut)
+  wishes = goals.by_rules(rules, seen.entries + seen.shut, History())
   planned = plan.make(wishes, seen.account)
   Report {
     action: :preview,

@@ -7,6 +7,7 @@ import ./tree { Entry, Problem, Trouble }
 
 pub table Action | changed_title: Str | changed_count: Str | unruled: Str {
   preview        | "Would change"     | "to change"        | "no rule"
+  repair         | "Changed"          | "changed"          | "no rule"
 }
 
 pub data Report {

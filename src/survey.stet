@@ -80,6 +80,8 @@ pub fn Survey.add(edit self, top: io.Folder, take first: Entry) {
   }
 }
 
+pub fn Survey.take_shut(edit self) -> List<Entry> { replace(edit @shut, []) }
+
 // Returns the regular files and folders that are directly in a folder.
 fn Survey.list(edit self, top: io.Folder, path: Str) -> List<Entry> {
   {

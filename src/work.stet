@@ -1,0 +1,152 @@
+// One run through the archive. It opens the shut folders on the way down, since a hard link may be
+// in any of them. Only when it has seen everything does it change the files, and then it gives the
+// folders their modes on the way back up.
+import file_details
+import io
+import ./editor
+import ./goals
+import ./history { Purpose, Record }
+import ./journal { Journal }
+import ./modes
+import ./plan { Change, Wish }
+import ./report { Report }
+import ./rules { Rule }
+import ./survey { Survey }
+import ./tree { Account, Entry, Problem }
+
+// How many changes share one sync of the journal.
+const batch_size = 1000
+
+type Run { journal: Journal, problems: List<Problem> = [], still_shut: List<Entry> = [] }
+
+pub fn repair(archive: Path, take journal: Journal, take rules: List<Rule>) -> Report {
+  var run = Run { journal }
+  account = survey.current_account()
+  top = run.open_top(archive, account)
+  _lock = top.lock()
+  seen = run.go_down(top, account)
+  wishes = goals.by_rules(rules, seen.entries, run.journal.history)
+  planned = plan.make(wishes, account)
+  changed = run.go_up(top, open_other_disks(top, seen), :repair, planned.changes)
+  run.settle(wishes, changed)
+
+  Report {
+    action: :repair,
+    changed,
+    held: planned.held,
+    problems: seen.problems + planned.problems + run.problems,
+    skipped: seen.skipped,
+    shut: run.still_shut,
+    unused_rules: goals.unused_rules(rules, wishes),
+    rules,
+  }
+}
+
+fn opening(entry: Entry) -> Change {
+  to = modes.opened(entry.mode)
+  Change { names: [Wish { entry, resting: entry.mode, asked: to }], to }
+}
+
+fn Run.open_top(edit self, archive: Path, account: Account) -> io.Folder {
+  top = survey.top_entry(archive)
+  if account.must_open(top) {
+    change = opening(top)
+    @record(:open, [change])
+
+    // This can't wait for the lock, which needs an open folder. So another run may get there first.
+    editor.change_top_mode(archive, change) catch io.Error { reason: :changed, .. } {}
+  }
+
+  io.Folder.open_to_edit(archive)
+}
+
+// Surveys the whole archive. Each round opens the shut folders that the last one came to.
+fn Run.go_down(edit self, top: io.Folder, account: Account) -> Survey {
+  var seen = Survey(account)
+  seen.add(top, survey.entry_of("", file_details.metadata_of(top)))
+  while not seen.shut.is_empty() {
+    shut = seen.take_shut()
+    opened = @make_changes(top, :open, shut.map(opening))
+    for change in opened { seen.add(top, Entry { ..change.entry(), mode: change.to }) }
+    opened_paths = Set.of(opened.map(change => copy change.entry().path))
+    @still_shut.append(shut.filter(entry => not opened_paths.has(entry.path)))
+  }
+
+  seen
+}
+
+// Makes the planned changes durable, and returns those that were made. The disk is synced through
+// the top, so the top's own change waits until after that, in case it shuts it.
+fn Run.go_up(
+  edit self,
+  top: io.Folder,
+  other_disks: [io.Folder],
+  purpose: Purpose,
+  changes: [Change],
+) -> List<Change> {
+  top_at = changes.find_where(change => change.entry().path.is_empty()) else changes.size
+  var made = @make_changes(top, purpose, changes[..top_at])
+  for disk in other_disks { editor.sync_disk(disk) }
+  editor.sync_disk(top)
+  made.append(@make_changes(top, purpose, changes[top_at..]))
+  editor.sync_folder(top)
+  made
+}
+
+// Returns the changes that were made, and notes a problem for each of the others.
+fn Run.make_changes(
+  edit self,
+  top: io.Folder,
+  purpose: Purpose,
+  changes: [Change],
+) -> List<Change> {
+  var made = List<Change>()
+  for batch in changes.chunks(batch_size) {
+    @record(purpose, batch)
+    for change in batch {
+      if editor.change_mode(top, change) is some(trouble) {
+        @problems.push(Problem { path: change.entry().path, trouble })
+      } else {
+        made.push(change)
+      }
+    }
+  }
+
+  made
+}
+
+fn Run.record(edit self, purpose: Purpose, changes: [Change]) {
+  var records = List<Record>()
+  for change in changes {
+    for name in change.names {
+      records.push(Record { key: history.key_of(name.entry), from: name.resting, to: change.to })
+    }
+  }
+
+  @journal.add(:changing(purpose, records))
+}
+
+// Opens a folder on each disk that's mounted in the archive, to sync it once it may be shut.
+fn open_other_disks(top: io.Folder, seen: Survey) -> List<io.Folder> {
+  unreadable = Set.of(seen.problems.map(problem => copy problem.path))
+  var devices = Set.of([file_details.metadata_of(top).device]), disks = List<io.Folder>()
+  for entry in seen.entries {
+    if entry.is_folder
+        and not devices.has(entry.identity.device)
+        and not unreadable.has(entry.path) {
+      devices.add(entry.identity.device)
+      disks.push(top.subfolder(entry.path))
+    }
+  }
+
+  disks
+}
+
+// Records which opened folders now have their lasting modes, so that a later run won't take a mode
+// that the archivist has chosen since for one that was left open.
+fn Run.settle(edit self, wishes: [Wish], changed: [Change]) {
+  untouched = wishes.filter(wish => wish.entry.is_folder and wish.entry.mode == wish.resting)
+  keys = untouched.map(wish => history.key_of(wish.entry))
+    + changed.map(change => history.key_of(change.entry()))
+  @journal.add(:settled(keys.filter(key => @journal.history.opened.has(key))))
+}
