@@ -1,13 +1,13 @@
 // The commands that change the archive, and what each checks before it starts.
 import io
 import ./history { Start }
-import ./journal
+import ./journal { Journal }
 import ./report { Report }
 import ./rules
 import ./survey
 import ./work
 
-pub type Refusal = journal_exists | journal_inside_archive
+pub type Refusal = journal_exists | journal_inside_archive | other_archive(expected: Text)
 
 // A failure after the work began, when modes may have been changed.
 pub data Stopped { cause: io.Error }
@@ -24,6 +24,23 @@ pub fn apply(archive: Path, rules_text: Str, journal_path: Path) -> Report {
   work.repair(archive, journal.open(journal_path), parsed) catch io.Error(cause) {
     fail Stopped { cause }
   }
+}
+
+pub fn resume(archive: Path, journal_path: Path) -> Report {
+  opened = open_journal(archive, journal_path)
+  parsed = rules.parse(opened.start.rules)
+  work.repair(archive, opened, parsed) catch io.Error(cause) { fail Stopped { cause } }
+}
+
+fn open_journal(archive: Path, journal_path: Path) -> Journal {
+  inode = survey.top_entry(archive).identity.inode
+  check_outside(journal_path, archive)
+  opened = journal.open(journal_path)
+  if opened.start.inode != inode or opened.start.archive != io.real_path(archive) {
+    fail Refusal.other_archive(opened.start.archive)
+  }
+
+  opened
 }
 
 // Inside the archive, a rule could shut the journal away from the run that needs it.

@@ -60,20 +60,22 @@ pub fn change_top_mode(archive: Path, change: Change) {
   file_details.chmod(file_details.resolve_link(archive), change.to)
 }
 
-// Makes the changed modes on a folder's disk survive a power cut.
-pub fn sync_disk(folder: io.Folder) {
+// Makes the changed modes on a folder's disk survive a power cut. Returns false if the system has
+// no such sync, as on a network share or before Linux 5.17.
+pub fn sync_disk(folder: io.Folder) -> Bool {
   match FileControl.sync_filesystem(folder.handle) {
-    // :invalid is from a disk that has no such sync, such as a network share.
-    :done | :failed(:invalid) => {}
+    :done => true
+    :failed(:invalid) => false
     :failed(reason) => fail folder.error("", reason)
     :timed_out | :canceled | :malformed => fail folder.error("", :other)
   }
 }
 
-// Makes a folder's own mode survive a power cut.
-pub fn sync_folder(folder: io.Folder) {
+// Makes a folder's own mode survive a power cut. Returns false if the system has no such sync.
+pub fn sync_folder(folder: io.Folder) -> Bool {
   match Disk.sync(folder.handle, true) {
-    :done | :failed(:invalid) => {}
+    :done => true
+    :failed(:invalid) => false
     :failed(reason) => fail folder.error("", reason)
   }
 }

@@ -2,6 +2,7 @@
 import file_details
 import io
 import system
+import unix { FileControl }
 import ./modes
 
 pub fn path_of(name: Str) -> Path { system.any_path(name) }
@@ -27,6 +28,8 @@ pub fn build(layout: Str) {
   for words in reverse lines {
     if words is [digits, name] { chmod(digits, name) }
   }
+
+  expect FileControl.sync_filesystem(io.Folder.open_to_edit(".").handle) is :done
 }
 
 pub fn chmod(digits: Str, name: Str) {

@@ -14,6 +14,7 @@ data Options { command: Command }
 type Command =
   | preview(archive: cli.File, Preview)  // show what would change, and change nothing
   | apply(archive: cli.File, Apply)      // repair the archive, and record its old modes
+  | resume(archive: cli.File, Earlier)   // finish an interrupted repair, by the rules it began with
 
 data Preview {
   rules: cli.File,  // the rules, one to a line: FILE-MODE FOLDER-MODE PATH
@@ -24,9 +25,14 @@ data Apply {
   journal: cli.File,  // a new file outside the archive, for the old modes
 }
 
+data Earlier {
+  journal: cli.File,  // the journal that apply wrote
+}
+
 Options is cli.Cli { command as "COMMAND" }
 Preview is cli.Cli { rules as "--rules FILE" }
 Apply is cli.Cli { rules as "--rules FILE", journal as "--journal FILE" }
+Earlier is cli.Cli { journal as "--journal FILE" }
 
 const needs_attention: u8 = 1
 const not_started: u8 = 2
@@ -40,12 +46,16 @@ fn run(command: Command) -> Report {
     :apply(archive, flags) => {
       commands.apply(archive.path(), io.read_text(flags.rules.path()), flags.journal.path())
     }
+    :resume(archive, flags) => commands.resume(archive.path(), flags.journal.path())
   }
 }
 
-table describe_refusal(refusal: commands.Refusal) -> Str {
-  :journal_exists         => "the journal already exists: name a new one, or use resume or undo"
-  :journal_inside_archive => "the journal has to be outside the archive"
+fn describe_refusal(refusal: commands.Refusal) -> Text {
+  match refusal {
+    :journal_exists => "the journal already exists: name a new one, or use resume or undo"
+    :journal_inside_archive => "the journal has to be outside the archive"
+    :other_archive(expected) => "the journal is for another folder, which was at {expected}"
+  }
 }
 
 fn describe_unusable(unusable: journal.Unusable) -> Text {

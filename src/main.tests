@@ -1,6 +1,10 @@
 // These tests run the real main on a simulated machine.
-import server/scenarios { CommandResult, main_host, read_file, run_command, write_file }
-import ./fixtures { build, mode_of }
+import io
+import sim
+import server/scenarios {
+  CommandResult, current_failure, main_host, power_loss, read_file, run_command, write_file,
+}
+import ./fixtures { build, chmod, mode_of }
 
 fn with_tool(scene: fn()) { scenarios.run(main, autostart: false, scene) }
 
@@ -167,5 +171,118 @@ test "a journal that exists or is in the archive is refused" with scenarios {
       == refusal("the journal already exists: name a new one, or use resume or undo")
     expect read_file("journal") == "last year's"
     expect modes_now(theater) == before
+  })
+}
+
+const resume = "resume archive --journal journal"
+
+// It has a folder for each way that opening one can meet its rule: no rule, a rule for the opened
+// mode, a rule that leaves it shut, and one that shuts it.
+const maze = """
+  000 archive/
+  300 archive/unruled/
+  666 archive/unruled/a
+  100 archive/same/
+  600 archive/same/b
+  000 archive/same/sealed/
+  777 archive/same/sealed/inner/
+  777 archive/same/sealed/inner/c
+  hard archive/same/d archive/same/b
+  """
+
+const maze_rules = "keep 100 .\nkeep keep unruled\n444 500 same\n400 000 same/sealed"
+
+const repaired_maze = """
+  100 archive/
+  300 archive/unruled/
+  666 archive/unruled/a
+  500 archive/same/
+  444 archive/same/b
+  000 archive/same/sealed/
+  000 archive/same/sealed/inner/
+  400 archive/same/sealed/inner/c
+  """
+
+fn without_links(layout: Str) -> Text {
+  layout.lines().filter(line => line.words().count() == 2).join("\n")
+}
+
+fn with_maze(scene: fn()) {
+  with_tool(() => {
+    write_file("rules", maze_rules)
+    build(maze)
+    scene()
+  })
+}
+
+// Runs a command that a kill, a power cut or a failing disk may stop at any file operation.
+fn run_with_faults(command: Str) {
+  simulate(() => { _ = run_command(command) })
+}
+
+// Runs a command that has to succeed, and returns the maze's modes after a power cut. If the
+// tool warns that it couldn't sync, this follows its advice.
+fn lasting_modes_after(command: Str) -> Text {
+  outcome = run_command(command)
+  expect outcome.exit_code == 0 and outcome.stderr == ""
+  power_loss()
+  if outcome.stdout.contains("This disk can't be synced.") {
+    expect current_failure() == :unsupported
+    expect run_command(command).exit_code == 0
+  }
+
+  modes_now(maze)
+}
+
+test "a repair that's stopped anywhere can be finished" with scenarios {
+  with_maze(() => {
+    run_with_faults(apply)
+    if read_file("journal") is none {
+      expect modes_now(maze) == without_links(maze)
+    } else {
+      write_file("rules", "777 777 .")  // The journal has the rules that count.
+      expect lasting_modes_after(resume) == repaired_maze
+    }
+  })
+}
+
+// Has a failing disk stop an apply just after it has opened the maze's first folders.
+fn stop_while_open() {
+  main_host().edit_disk(disk => disk.syncs_before_failure = 5)
+  expect run_command(apply).exit_code == 3
+  main_host().edit_disk(disk => disk.syncs_before_failure = none)
+  expect mode_of("archive/unruled") == "700"
+}
+
+test "a resume that's stopped anywhere can be run again" with scenarios {
+  with_maze(() => {
+    stop_while_open()
+    run_with_faults(resume)
+    expect lasting_modes_after(resume) == repaired_maze
+  })
+}
+
+test "a folder that was moved while it stood open is reported" with scenarios {
+  with_maze(() => {
+    stop_while_open()
+    chmod("700", "archive")
+    io.rename("archive/unruled", "archive/renamed")
+    outcome = run_command(resume)
+    expect outcome.exit_code == 1
+    expect outcome.stdout.contains(
+      "unruled: no longer found here, so it can't be given back its mode 300"
+    )
+  })
+}
+
+test "a journal is only used on its own archive" with scenarios {
+  with_theater(() => {
+    expect run_command(apply).exit_code == 1
+    wrong_folder = refusal("the journal is for another folder, which was at /here/archive")
+    expect run_command("resume elsewhere --journal journal") == wrong_folder
+
+    io.rename("archive", "moved")
+    io.rename("elsewhere", "archive")
+    expect run_command(resume) == wrong_folder
   })
 }

@@ -17,9 +17,13 @@ pub data Report {
   problems: List<Problem>,
   skipped: Int,
   shut: List<Entry> = [],
+  is_synced: Bool = true,
   rules: List<Rule> = [],
   unused_rules: List<Rule> = [],
 }
+
+const unsynced_warning =
+  "This disk can't be synced. If the power fails soon, use resume or undo.\n\n"
 
 // Whether anything was left that may not be as the archivist wants it.
 pub fn Report.needs_attention(self) -> Bool { not @held.is_empty() or not @problems.is_empty() }
@@ -39,6 +43,7 @@ pub fn Report.text(self) -> Text {
     section("Can't see into yet", shut.map(entry => "{octal(entry.mode)}  {label(entry)}")),
     section("Problems", problems.map(describe_problem)),
     section("Rules that decide nothing that was seen", @unused_rules.map(describe_rule)),
+    if @is_synced { "" } else { unsynced_warning },
     @summary(changes.size),
   ].join("")
 }
@@ -108,6 +113,8 @@ fn describe_trouble(trouble: Trouble) -> Text {
     :replaced_during_change => "replaced just as it was changed, so check the new file's mode"
     :refused(reason) => "couldn't be changed: {reason}"
     :not_kept(actual) => "the disk didn't keep the new mode, and it's now {octal(actual)}"
+    :not_found(old_mode) =>
+      "no longer found here, so it can't be given back its mode {octal(old_mode)}"
   }
 }
 

@@ -17,7 +17,12 @@ import ./tree { Account, Entry, Problem }
 // How many changes share one sync of the journal.
 const batch_size = 1000
 
-type Run { journal: Journal, problems: List<Problem> = [], still_shut: List<Entry> = [] }
+type Run {
+  journal: Journal,
+  problems: List<Problem> = [],
+  still_shut: List<Entry> = [],
+  is_synced: Bool = true,
+}
 
 pub fn repair(archive: Path, take journal: Journal, take rules: List<Rule>) -> Report {
   var run = Run { journal }
@@ -28,15 +33,18 @@ pub fn repair(archive: Path, take journal: Journal, take rules: List<Rule>) -> R
   wishes = goals.by_rules(rules, seen.entries, run.journal.history)
   planned = plan.make(wishes, account)
   changed = run.go_up(top, open_other_disks(top, seen), :repair, planned.changes)
-  run.settle(wishes, changed)
+  left_open = run.settle(wishes, changed)
 
+  var problems = seen.problems + planned.problems + run.problems
+  problems.append(not_found(left_open, problems))
   Report {
     action: :repair,
     changed,
     held: planned.held,
-    problems: seen.problems + planned.problems + run.problems,
+    problems,
     skipped: seen.skipped,
     shut: run.still_shut,
+    is_synced: run.is_synced,
     unused_rules: goals.unused_rules(rules, wishes),
     rules,
   }
@@ -86,10 +94,13 @@ fn Run.go_up(
 ) -> List<Change> {
   top_at = changes.find_where(change => change.entry().path.is_empty()) else changes.size
   var made = @make_changes(top, purpose, changes[..top_at])
-  for disk in other_disks { editor.sync_disk(disk) }
-  editor.sync_disk(top)
+  for disk in other_disks {
+    if not editor.sync_disk(disk) { @is_synced = false }
+  }
+
+  if not editor.sync_disk(top) { @is_synced = false }
   made.append(@make_changes(top, purpose, changes[top_at..]))
-  editor.sync_folder(top)
+  if not editor.sync_folder(top) { @is_synced = false }
   made
 }
 
@@ -143,10 +154,31 @@ fn open_other_disks(top: io.Folder, seen: Survey) -> List<io.Folder> {
 }
 
 // Records which opened folders now have their lasting modes, so that a later run won't take a mode
-// that the archivist has chosen since for one that was left open.
-fn Run.settle(edit self, wishes: [Wish], changed: [Change]) {
-  untouched = wishes.filter(wish => wish.entry.is_folder and wish.entry.mode == wish.resting)
-  keys = untouched.map(wish => history.key_of(wish.entry))
-    + changed.map(change => history.key_of(change.entry()))
-  @journal.add(:settled(keys.filter(key => @journal.history.opened.has(key))))
+// that the archivist has chosen since for one that was left open. Returns the other openings.
+fn Run.settle(edit self, wishes: [Wish], changed: [Change]) -> List<Record> {
+  var left_open = copy @journal.history.opened
+  for wish in wishes {
+    if wish.entry.mode == wish.resting { _ = left_open.swap_remove(history.key_of(wish.entry)) }
+  }
+
+  for change in changed { _ = left_open.swap_remove(history.key_of(change.entry())) }
+
+  // Unless the disk was synced, a power cut could still leave any of them open.
+  if @is_synced {
+    @journal.add(:settled(@journal.history.opened.keys().filter(key => not left_open.has(key))))
+  }
+
+  left_open.values()
+}
+
+// Returns a problem for each record that couldn't be acted on, unless its path already has one.
+fn not_found(records: [Record], known: [Problem]) -> List<Problem> {
+  var reported = Set.of(known.map(problem => copy problem.path)), problems = List<Problem>()
+  for record in records {
+    if reported.has(record.key.path) { continue }
+    reported.add(record.key.path)
+    problems.push(Problem { path: record.key.path, trouble: :not_found(record.from) })
+  }
+
+  problems
 }
