@@ -21,15 +21,21 @@ pub fn apply(archive: Path, rules_text: Str, journal_path: Path) -> Report {
     fail Refusal.journal_exists
   }
 
-  work.repair(archive, journal.open(journal_path), parsed) catch io.Error(cause) {
-    fail Stopped { cause }
-  }
+  run(:follow(parsed), archive, journal.open(journal_path))
 }
 
 pub fn resume(archive: Path, journal_path: Path) -> Report {
   opened = open_journal(archive, journal_path)
   parsed = rules.parse(opened.start.rules)
-  work.repair(archive, opened, parsed) catch io.Error(cause) { fail Stopped { cause } }
+  run(:follow(parsed), archive, opened)
+}
+
+pub fn undo(archive: Path, journal_path: Path) -> Report {
+  run(:undo, archive, open_journal(archive, journal_path))
+}
+
+fn run(goal: work.Goal, archive: Path, take opened: Journal) -> Report {
+  work.reach(goal, archive, opened) catch cause { fail Stopped { cause } }
 }
 
 fn open_journal(archive: Path, journal_path: Path) -> Journal {

@@ -1,8 +1,8 @@
 // Works out the mode that's wanted for each name.
-import ./history { History }
+import ./history { History, Record }
 import ./plan { Wish }
 import ./rules { Rule }
-import ./tree { Entry }
+import ./tree { Entry, Problem }
 
 pub fn by_rules(all_rules: [Rule], entries: [Entry], past: History) -> List<Wish> {
   entries.map(entry => {
@@ -21,4 +21,33 @@ pub fn unused_rules(all_rules: [Rule], wishes: [Wish]) -> List<Rule> {
   }
 
   all_rules.filter(rule => not used.has(rule.line_number))
+}
+
+// Asks for the old mode of each name that still has the mode that the repair gave it.
+pub fn by_history(entries: [Entry], past: History) -> List<Wish> {
+  entries.map(entry => {
+    resting = past.resting_mode(entry)
+    if past.repaired.get(history.key_of(entry)) is some(record) and record.to == resting {
+      return Wish { entry, resting, asked: record.from }
+    }
+
+    Wish { entry, resting, asked: none }
+  })
+}
+
+// Returns a problem for each repaired name that's gone, or that someone has given a third mode.
+pub fn beyond_undoing(wishes: [Wish], past: History) -> List<Problem> {
+  var problems = List<Problem>(), unseen = copy past.repaired
+  for wish in wishes {
+    record = unseen.swap_remove(history.key_of(wish.entry)) else continue
+    if wish.resting != record.from and wish.resting != record.to {
+      problems.push(Problem { path: wish.entry.path, trouble: :changed_since(record.from) })
+    }
+  }
+
+  problems + unseen.values().map(not_found)
+}
+
+pub fn not_found(record: Record) -> Problem {
+  Problem { path: record.key.path, trouble: :not_found(record.from) }
 }

@@ -15,6 +15,7 @@ type Command =
   | preview(archive: cli.File, Preview)  // show what would change, and change nothing
   | apply(archive: cli.File, Apply)      // repair the archive, and record its old modes
   | resume(archive: cli.File, Earlier)   // finish an interrupted repair, by the rules it began with
+  | undo(archive: cli.File, Earlier)     // put back the modes that a repair changed
 
 data Preview {
   rules: cli.File,  // the rules, one to a line: FILE-MODE FOLDER-MODE PATH
@@ -46,6 +47,7 @@ fn run(command: Command) -> Report {
     :apply(archive, flags) => {
       commands.apply(archive.path(), io.read_text(flags.rules.path()), flags.journal.path())
     }
+    :undo(archive, flags) => commands.undo(archive.path(), flags.journal.path())
     :resume(archive, flags) => commands.resume(archive.path(), flags.journal.path())
   }
 }

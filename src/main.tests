@@ -286,3 +286,73 @@ test "a journal is only used on its own archive" with scenarios {
     expect run_command(resume) == wrong_folder
   })
 }
+
+const undo = "undo archive --journal journal"
+
+test "undo puts back every mode, and says which" with scenarios {
+  with_maze(() => {
+    expect run_command(apply).exit_code == 0
+    expected = """
+      Restored:
+        100 -> 000  ./
+        500 -> 100  same/
+        444 -> 600  same/b
+          also named  same/d
+        000 -> 777  same/sealed/inner/
+        400 -> 777  same/sealed/inner/c
+
+      5 restored, 0 held, 0 problems.
+
+      """
+    expect run_command(undo) == CommandResult { stdout: expected }
+    expect modes_now(maze) == without_links(maze)
+    expect run_command(undo) == CommandResult { stdout: "0 restored, 0 held, 0 problems.\n" }
+    expect lasting_modes_after(resume) == repaired_maze
+  })
+}
+
+test "a repair that's stopped anywhere can be undone" with scenarios {
+  with_maze(() => {
+    run_with_faults(apply)
+    after = if read_file("journal") is none { modes_now(maze) } else { lasting_modes_after(undo) }
+    expect after == without_links(maze)
+  })
+}
+
+test "an undo that's stopped anywhere can be run again" with scenarios {
+  with_maze(() => {
+    if each(true, false) { stop_while_open() } else { expect run_command(apply).exit_code == 0 }
+    run_with_faults(undo)
+    expect lasting_modes_after(undo) == without_links(maze)
+  })
+}
+
+test "undo leaves what has been changed, replaced or linked since the repair" with scenarios {
+  with_tool(() => {
+    layout = "755 archive/\n666 archive/a\n666 archive/b\n666 archive/c\n300 archive/shut/"
+    build(layout)
+    write_file("rules", "644 keep .")
+    expect run_command(apply).exit_code == 0
+
+    chmod("600", "archive/a")
+    chmod("700", "archive/shut")  // This is just the mode that the repair opened it with.
+    io.rename("archive/b", "b")
+    build("644 archive/b\nhard archive/shut/c archive/c")
+    expected = """
+      Held because of hard links:
+        stays 644, since its names disagree
+          666  c  (its mode before the repair)
+          644  shut/c  (nothing to restore)
+
+      Problems:
+        a: changed since the repair, so it isn't given back its mode 666
+        b: no longer found here, so it can't be given back its mode 666
+
+      0 restored, 1 held, 2 problems.
+
+      """
+    expect run_command(undo) == CommandResult { exit_code: 1, stdout: expected }
+    expect modes_now(layout)
+      == "755 archive/\n600 archive/a\n644 archive/b\n644 archive/c\n700 archive/shut/"
+  })
+}

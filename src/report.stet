@@ -8,6 +8,7 @@ import ./tree { Entry, Problem, Trouble }
 pub table Action | changed_title: Str | changed_count: Str | unruled: Str {
   preview        | "Would change"     | "to change"        | "no rule"
   repair         | "Changed"          | "changed"          | "no rule"
+  undo           | "Restored"         | "restored"         | "nothing to restore"
 }
 
 pub data Report {
@@ -24,6 +25,12 @@ pub data Report {
 
 const unsynced_warning =
   "This disk can't be synced. If the power fails soon, use resume or undo.\n\n"
+
+// Adds each of these problems unless its path already has one, which is then the likely cause.
+pub fn Report.add_problems(edit self, more: [Problem]) {
+  known = Set.of(@problems.map(problem => copy problem.path))
+  @problems.append(more.filter(problem => not known.has(problem.path)))
+}
 
 // Whether anything was left that may not be as the archivist wants it.
 pub fn Report.needs_attention(self) -> Bool { not @held.is_empty() or not @problems.is_empty() }
@@ -91,7 +98,10 @@ fn Report.describe_held(self, names: Names) -> Text {
 }
 
 fn Report.describe_source(self, wish: Wish) -> Text {
-  line = wish.rule_line else return @action.unruled
+  line = wish.rule_line else {
+    return if wish.asked is none { @action.unruled } else { "its mode before the repair" }
+  }
+
   describe_rule(
     @rules.first_where(rule => rule.line_number == line) else panic("a wish's rule exists")
   )
@@ -113,6 +123,8 @@ fn describe_trouble(trouble: Trouble) -> Text {
     :replaced_during_change => "replaced just as it was changed, so check the new file's mode"
     :refused(reason) => "couldn't be changed: {reason}"
     :not_kept(actual) => "the disk didn't keep the new mode, and it's now {octal(actual)}"
+    :changed_since(old_mode) =>
+      "changed since the repair, so it isn't given back its mode {octal(old_mode)}"
     :not_found(old_mode) =>
       "no longer found here, so it can't be given back its mode {octal(old_mode)}"
   }

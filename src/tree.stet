@@ -30,6 +30,7 @@ pub type Trouble =
   | replaced_during_change
   | refused(system.FsError)
   | not_kept(actual: Mode)
+  | changed_since(old_mode: Mode)
   | not_found(old_mode: Mode)
 
 // Something that the archivist has to look at.

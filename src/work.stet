@@ -24,30 +24,42 @@ type Run {
   is_synced: Bool = true,
 }
 
-pub fn repair(archive: Path, take journal: Journal, take rules: List<Rule>) -> Report {
+pub type Goal = follow(List<Rule>) | undo
+
+pub fn reach(goal: Goal, archive: Path, take journal: Journal) -> Report {
   var run = Run { journal }
   account = survey.current_account()
   top = run.open_top(archive, account)
   _lock = top.lock()
   seen = run.go_down(top, account)
-  wishes = goals.by_rules(rules, seen.entries, run.journal.history)
+
+  (wishes, purpose) = match goal {
+    :follow(rules) => (goals.by_rules(rules, seen.entries, run.journal.history), Purpose.repair)
+    :undo => (goals.by_history(seen.entries, run.journal.history), Purpose.undo)
+  }
+
   planned = plan.make(wishes, account)
-  changed = run.go_up(top, open_other_disks(top, seen), :repair, planned.changes)
+  changed = run.go_up(top, open_other_disks(top, seen), purpose, planned.changes)
   left_open = run.settle(wishes, changed)
 
-  var problems = seen.problems + planned.problems + run.problems
-  problems.append(not_found(left_open, problems))
-  Report {
-    action: :repair,
+  var outcome = Report {
+    action: if goal is :undo { :undo } else { :repair },
     changed,
     held: planned.held,
-    problems,
+    problems: seen.problems + planned.problems + run.problems,
     skipped: seen.skipped,
     shut: run.still_shut,
     is_synced: run.is_synced,
-    unused_rules: goals.unused_rules(rules, wishes),
-    rules,
   }
+
+  match goal {
+    :follow(rules) =>
+      (outcome.rules, outcome.unused_rules) = (rules, goals.unused_rules(rules, wishes))
+    :undo => outcome.add_problems(goals.beyond_undoing(wishes, run.journal.history))
+  }
+
+  outcome.add_problems(left_open.map(goals.not_found))
+  outcome
 }
 
 fn opening(entry: Entry) -> Change {
@@ -169,16 +181,4 @@ fn Run.settle(edit self, wishes: [Wish], changed: [Change]) -> List<Record> {
   }
 
   left_open.values()
-}
-
-// Returns a problem for each record that couldn't be acted on, unless its path already has one.
-fn not_found(records: [Record], known: [Problem]) -> List<Problem> {
-  var reported = Set.of(known.map(problem => copy problem.path)), problems = List<Problem>()
-  for record in records {
-    if reported.has(record.key.path) { continue }
-    reported.add(record.key.path)
-    problems.push(Problem { path: record.key.path, trouble: :not_found(record.from) })
-  }
-
-  problems
 }
