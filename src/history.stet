@@ -27,7 +27,9 @@ pub type Event =
 pub Event is Json { is_saved = true }
 
 pub type History {
-  pub readonly opened: Map<Key, Record> = Map(),    // the folders that may still be open
+  // The folders that may still be open. Each has all its openings, since a power cut can take a
+  // folder back to any mode that it has had since the disk was last synced.
+  pub readonly opened: Map<Key, List<Record>> = Map(),
   pub readonly repaired: Map<Key, Record> = Map(),  // the first repair of each name
 }
 
@@ -35,7 +37,9 @@ pub fn History.new() -> History { History {} }
 
 pub fn History.note(edit self, event: Event) {
   match event {
-    :changing(:open, records) => for record in records { @opened[record.key] = record }
+    :changing(:open, records) => for record in records {
+      @opened.get_or_insert(record.key, []).push(record)
+    }
     :changing(:repair, records) => for record in records {
       if record.from != record.to and not @repaired.has(record.key) {
         @repaired[record.key] = record
@@ -48,6 +52,6 @@ pub fn History.note(edit self, event: Event) {
 
 // Returns the mode that the entry would have if it hadn't been opened to work in.
 pub fn History.resting_mode(self, entry: Entry) -> Mode {
-  if @opened.get(key_of(entry)) is some(record) and record.to == entry.mode { return record.from }
-  entry.mode
+  openings = @opened.get(key_of(entry)) else return entry.mode
+  openings.last_where(record => record.to == entry.mode)?.from else entry.mode
 }

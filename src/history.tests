@@ -23,3 +23,12 @@ test "the first real repair of a name is the one that's kept" {
   history.note(:changing(each(Purpose.all), [record(0o700, 0o555)]))
   expect history.repaired.values() == [record(0o777, 0o555)]
 }
+
+test "a folder that a power cut took back to an earlier opening is still known to be open" {
+  var history = History()
+  history.note(:changing(:open, [record(0o000, 0o500)]))
+  history.note(:changing(:repair, [record(0o000, 0o300)]))
+  history.note(:changing(:open, [record(0o300, 0o700)]))
+  expect history.resting_mode(folder(0o700)) == 0o300
+  expect history.resting_mode(folder(0o500)) == 0o000
+}

@@ -180,5 +180,5 @@ fn Run.settle(edit self, wishes: [Wish], changed: [Change]) -> List<Record> {
     @journal.add(:settled(@journal.history.opened.keys().filter(key => not left_open.has(key))))
   }
 
-  left_open.values()
+  left_open.map((_, openings) => openings[0])
 }
