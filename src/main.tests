@@ -356,3 +356,156 @@ test "undo leaves what has been changed, replaced or linked since the repair" wi
       == "755 archive/\n600 archive/a\n644 archive/b\n644 archive/c\n700 archive/shut/"
   })
 }
+
+// A small archive in which every mode, second name and rule is generated.
+const model_folders: List<Text> = ["", "/a", "/a/b", "/c"]
+
+type Place = Int where 0 <= it < 4
+
+table SomeMode | digits: Str {
+  sealed       | "000"
+  unlisted     | "300"
+  unentered    | "600"
+  read_only    | "500"
+  open         | "755"
+}
+
+type SecondName = inside(Place) | outside
+data ModelFile { place: Place, mode: SomeMode, second_name: SecondName? }
+data ModelRule { place: Place, files: SomeMode?, folders: SomeMode? }
+
+// The mode that the last rule at or above a place asks for.
+fn model_wanted(
+  all_rules: [ModelRule],
+  place: Place,
+  is_folder: Bool,
+  current: SomeMode,
+) -> SomeMode {
+  var wanted = current
+  for rule in all_rules {
+    if "{model_folders[place]}/".starts_with("{model_folders[rule.place]}/") {
+      wanted = (if is_folder { rule.folders } else { rule.files }) else current
+    }
+  }
+
+  wanted
+}
+
+fn model_final_mode(all_rules: [ModelRule], file: ModelFile) -> SomeMode {
+  wanted = model_wanted(all_rules, file.place, false, file.mode)
+  is_safe = match file.second_name {
+    none => true
+    some(:inside(place)) => model_wanted(all_rules, place, false, file.mode) == wanted
+    some(:outside) => false
+  }
+
+  if is_safe { wanted } else { file.mode }
+}
+
+fn model_layout(folder_modes: [SomeMode], files: [ModelFile]) -> Text {
+  var layout = ""
+  for place, mode in folder_modes { layout.add("{mode.digits} archive{model_folders[place]}/\n") }
+  for index, file in files {
+    path = "archive{model_folders[file.place]}/file{index}"
+    layout.add("{file.mode.digits} {path}\n")
+    match file.second_name {
+      none => {}
+      some(:inside(place)) => layout.add("hard archive{model_folders[place]}/link{index} {path}\n")
+      some(:outside) => layout.add("hard link{index} {path}\n")
+    }
+  }
+
+  layout
+}
+
+fn model_rule_line(rule: ModelRule) -> Text {
+  "{rule.files?.digits else "keep"} {rule.folders?.digits else "keep"} .{model_folders[rule.place]}"
+}
+
+test "preview, apply and undo agree with a simple model" (
+  folder_modes: [SomeMode; 4],
+  files: [ModelFile; 4],
+  all_rules: List<ModelRule>,
+) with scenarios {
+  layout = model_layout(folder_modes, files)
+  expected = model_layout(
+    List.filled_by(4, place => model_wanted(all_rules, place, true, folder_modes[place])),
+    files.map(file => ModelFile { ..file, mode: model_final_mode(all_rules, file) }),
+  )
+
+  with_tool(() => {
+    build(layout)
+    write_file("rules", all_rules.map(model_rule_line).join("\n"))
+    expect run_command("preview archive --rules rules").stdout.contains(" 0 problems")
+    expect modes_now(layout) == without_links(layout)
+    expect run_command(apply).stdout.contains(" 0 problems")
+    expect modes_now(layout) == without_links(expected)
+    expect run_command(undo).exit_code == 0
+    expect modes_now(layout) == without_links(layout)
+  })
+}
+
+// Runs `second` while `first` is paused before each of its file operations in turn.
+fn interleave(first: Str, second: Str) {
+  operation = each(1..=200)
+  (one, other) =
+    sim.pause_at_file_operation(operation, 1s, () => run_command(first), _ => run_command(second))
+
+  if operation == 200 { expect other is none }  // So no operation was left out.
+  expect one.exit_code == 0
+  expect (other else run_command(second)).exit_code == 0
+}
+
+test "two repairs at once take turns" with scenarios {
+  with_tool(() => {
+    layout = "755 archive/\n300 archive/a/\n666 archive/a/b\n666 archive/a/c"
+    build(layout)
+    write_file("rules", "444 keep .")
+    write_file("others", "400 keep .")
+    interleave(apply, "apply archive --rules others --journal second")
+    expect [layout.replace("666", "444"), layout.replace("666", "400")].has(modes_now(layout))
+  })
+}
+
+test "a resume and an undo at once take turns" with scenarios {
+  with_maze(() => {
+    stop_while_open()
+    interleave(resume, undo)
+    expect [copy repaired_maze, without_links(maze)].has(modes_now(maze))
+  })
+}
+
+test "a folder that's swapped for a link at any moment leads nowhere" with scenarios {
+  with_tool(() => {
+    outside = "300 outside/\n666 outside/a"
+    build("755 archive/\n300 archive/show/\n666 archive/show/a\n{outside}")
+    write_file("rules", "444 555 .")
+    operation = each(1..=100)
+    (_, swapped) = sim.pause_at_file_operation(
+      operation,
+      1s,
+      () => run_command(apply),
+      _ => {
+        main_host().edit_disk(disk => disk.ignores_modes = true)
+        io.rename("archive/show", "moved")
+        build("soft archive/show ../outside")
+        main_host().edit_disk(disk => disk.ignores_modes = false)
+      },
+    )
+
+    if operation == 100 { expect swapped is none }
+    expect modes_now(outside) == outside
+  })
+}
+
+test "a second disk in the archive is repaired and synced too" with scenarios {
+  with_tool(() => {
+    layout = "777 archive/\n777 archive/disk/\n777 archive/disk/a"
+    build(layout)
+    main_host().edit_disk(disk => disk.mount("archive/disk"))
+    write_file("rules", "555 555 .")
+    expect run_command(apply).exit_code == 0
+    power_loss()
+    expect modes_now(layout) == layout.replace("777", "555")
+  })
+}
