@@ -38,7 +38,26 @@ pub fn are_all_found(names: Names) -> Bool {
 
 type Verdict = leave | hold | change(Mode)
 
+spec fn wants(wish: Wish, mode: Int) -> Bool {
+  if wish.asked is some(asked) { asked == mode } else { wish.resting == mode }
+}
+
+// These are all the names that the file has, and each of them wants this mode.
+spec fn is_unanimous(names: [Wish], mode: Int) -> Bool {
+  every name in names {
+    wants(name, mode) and names.size == if name.entry.is_folder { 1 } else { name.entry.links }
+  }
+}
+
 fn judge(names: Names) -> Verdict {
+  claim if result is :change(to) { is_unanimous(names, to) }
+  claim if result is :hold { not is_unanimous(names, names[0].wanted()) }
+
+  // No request is passed over in silence.
+  claim if result is :leave {
+    every name in names { name.asked is none or name.asked == names[0].entry.mode }
+  }
+
   if disagree(names) { return :hold }
   if not are_all_found(names) {
     return if names.any(name => name.asked is not none) { :hold } else { :leave }
@@ -51,6 +70,17 @@ fn judge(names: Names) -> Verdict {
 }
 
 pub fn make(wishes: [Wish], account: Account) -> Plan {
+  claim every change in result.changes { is_unanimous(change.names, change.to) }
+
+  // No name of a changed file is overruled.
+  claim every change in result.changes {
+    every wish in wishes {
+      if wish.entry.identity == change.names[0].entry.identity { wants(wish, change.to) }
+    }
+  }
+
+  claim is_bottom_up(result.changes)
+
   var plan = Plan {}
   for _, group in wishes.group_by(wish => wish.entry.identity) {
     names = Names.of(group) else panic("no group is empty")
@@ -69,7 +99,26 @@ pub fn make(wishes: [Wish], account: Account) -> Plan {
   plan
 }
 
+spec fn is_inside(path: [u8], folder: [u8]) -> Bool {
+  if folder.is_empty() { not path.is_empty() } else { path.starts_with(folder + ['/']) }
+}
+
+// Once a folder's mode has been set, no file is changed, and nor is any folder inside it.
+spec fn is_bottom_up(changes: [Change]) -> Bool {
+  every later in 0..changes.size {
+    every earlier in 0..later {
+      if changes[earlier].entry().is_folder {
+        changes[later].entry().is_folder
+          and not is_inside(changes[later].entry().path.bytes, changes[earlier].entry().path.bytes)
+      }
+    }
+  }
+}
+
 // Puts the files first, and then each folder before the one that holds it, whose path is shorter.
 fn sort_bottom_up(edit changes: List<Change>) {
+  claim is_bottom_up(changes)
+  claim is_permutation(changes, old changes)
+
   changes.sort_by(change => (change.entry().is_folder, -change.entry().path.size))
 }
