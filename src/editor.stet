@@ -10,6 +10,8 @@ import ./tree { Entry, Trouble }
 
 // Returns why the change wasn't made, if it wasn't.
 pub fn change_mode(top: io.Folder, change: Change) -> Trouble? {
+  claim before file_details.set_metadata(mode: mode) { mode == change.to }
+
   entry = change.entry()
   {
     for name in change.names[1..] {

@@ -28,6 +28,10 @@ pub fn open(path: Path) -> Journal {
 
 // Returns once the event would survive a power cut.
 pub fn Journal.add(edit self, event: Event) {
+  claim before io.Appender.add(_, line) { line == encode(event).bytes }
+  claim before io.Appender.sync(_) { io.Appender.add returned _ }
+  claim if succeeds { io.Appender.sync returned _ }
+
   @log.add(encode(event))
   @log.sync()
   @history.note(event)

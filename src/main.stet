@@ -2,11 +2,19 @@
 import cli
 import io
 import system
+import unix { FileControl }
 import ./commands
+import ./editor
 import ./journal
 import ./preview
 import ./report { Report }
 import ./rules
+import ./work
+
+// Every chmod goes through one of these two, which are proved to record the old mode first.
+claim never uses FileControl.chmod_in except [editor.change_mode, editor.change_top_mode]
+claim never uses editor.change_mode except [work.Run.make_changes]
+claim never uses editor.change_top_mode except [work.Run.open_top]
 
 // Brings an archive's permissions in line with its rules.
 data Options { command: Command }

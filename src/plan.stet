@@ -72,6 +72,10 @@ fn judge(names: Names) -> Verdict {
 pub fn make(wishes: [Wish], account: Account) -> Plan {
   claim every change in result.changes { is_unanimous(change.names, change.to) }
 
+  claim every change in result.changes {
+    change.names.size == wishes.count(wish => wish.entry.identity == change.names[0].entry.identity)
+  }
+
   // No name of a changed file is overruled.
   claim every change in result.changes {
     every wish in wishes {

@@ -1,4 +1,5 @@
 // Shows what a repair would do, from what can be seen without opening any folder.
+import unix { Process }
 import ./goals
 import ./history { History }
 import ./plan
@@ -6,7 +7,7 @@ import ./report { Report }
 import ./rules { Rule }
 import ./survey
 
-pub fn run(archive: Path, take rules: List<Rule>) -> Report {
+pub fn run(archive: Path, take rules: List<Rule>) -> Report uses files.read, Process {
   seen = survey.look(archive)
   wishes = goals.by_rules(rules, seen.entries + seen.shut, History())
   planned = plan.make(wishes, seen.account)

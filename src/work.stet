@@ -68,6 +68,10 @@ fn opening(entry: Entry) -> Change {
 }
 
 fn Run.open_top(edit self, archive: Path, account: Account) -> io.Folder {
+  claim before editor.change_top_mode(_, change) {
+    last Run.record(_, _, batch) returned _ and batch.has(change)
+  }
+
   top = survey.top_entry(archive)
   if account.must_open(top) {
     change = opening(top)
@@ -123,6 +127,10 @@ fn Run.make_changes(
   purpose: Purpose,
   changes: [Change],
 ) -> List<Change> {
+  claim before editor.change_mode(_, change) {
+    last Run.record(_, _, batch) returned _ and batch.has(change)
+  }
+
   var made = List<Change>()
   for batch in changes.chunks(batch_size) {
     @record(purpose, batch)
@@ -139,14 +147,29 @@ fn Run.make_changes(
 }
 
 fn Run.record(edit self, purpose: Purpose, changes: [Change]) {
-  var records = List<Record>()
-  for change in changes {
-    for name in change.names {
-      records.push(Record { key: history.key_of(name.entry), from: name.resting, to: change.to })
+  claim if succeeds { Journal.add returned _ }
+  claim before Journal.add(_, event) {
+    event is :changing(_, records) and every change in changes {
+      every name in change.names {
+        any record in records {
+          record.key.path == name.entry.path
+            and record.key.inode == name.entry.identity.inode
+            and record.from == name.resting
+            and record.to == change.to
+        }
+      }
     }
   }
 
-  @journal.add(:changing(purpose, records))
+  @journal.add(:changing(purpose, changes.flat_map(records_of)))
+}
+
+fn records_of(change: Change) -> List<Record> {
+  change.names.map(name => Record {
+    key: history.key_of(name.entry),
+    from: name.resting,
+    to: change.to,
+  })
 }
 
 // Opens a folder on each disk that's mounted in the archive, to sync it once it may be shut.
