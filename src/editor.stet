@@ -20,27 +20,54 @@ pub fn change_mode(top: io.Folder, change: Change) -> Trouble? {
       }
     }
 
-    if entry.path.is_empty() { return change_in(top, "", entry, change.to) }
+    if entry.path.is_empty() { return change_open(top, entry, change.to) }
     top.with_parent(entry.path, (parent, name) => change_in(parent, name, entry, change.to))
   } catch e {
-    if e.reason is :missing | :link | :not_folder { :changed_meanwhile } else { :refused(e.reason) }
+    is_replaced = e.reason is :missing | :link | :not_folder | :is_folder | :not_file
+    if is_replaced { :changed_meanwhile } else { :refused(e.reason) }
   }
 }
 
-// An empty name is the folder itself. If the name has become a symbolic link, it isn't followed.
-fn change_in(folder: io.Folder, name: Str, surveyed: Entry, to: Mode) -> Trouble? {
-  if not is_unchanged(surveyed, look_again(folder, name)) { return :changed_meanwhile }
-  file_details.set_metadata(folder, name, mode: to)
-  after = look_again(folder, name)
+// Works through a handle where it can, so that the check and the change are of the same file.
+fn change_in(parent: io.Folder, name: Str, surveyed: Entry, to: Mode) -> Trouble? {
+  if surveyed.is_folder {
+    folder = parent.subfolder(name) catch io.Error { reason: :denied, .. } {
+      return change_by_name(parent, name, surveyed, to)
+    }
+
+    return change_open(folder, surveyed, to)
+  }
+
+  file = parent.open(name) catch io.Error { reason: :denied, .. } {
+    return change_by_name(parent, name, surveyed, to)
+  }
+
+  change_open(file, surveyed, to)
+}
+
+fn change_open(file: any file_details.Opened, surveyed: Entry, to: Mode) -> Trouble? {
+  before = survey.entry_of(surveyed.path, file_details.metadata_of(file))
+  if not is_unchanged(surveyed, before) { return :changed_meanwhile }
+  file_details.set_metadata(file, mode: to)
+  check_kept(file_details.metadata_of(file).mode, to)
+}
+
+// This is for what its owner can't open. If the name has become a symbolic link it isn't followed,
+// but another file that takes the name just after the check can only be noticed afterward.
+fn change_by_name(parent: io.Folder, name: Str, surveyed: Entry, to: Mode) -> Trouble? {
+  if not is_unchanged(surveyed, look_again(parent, name)) { return :changed_meanwhile }
+  file_details.set_metadata(parent, name, mode: to)
+  after = look_again(parent, name)
   if after.identity != surveyed.identity { return :replaced_during_change }
-  if after.mode != to { :not_kept(after.mode) } else { none }
+  check_kept(after.mode, to)
+}
+
+// Some disks, such as FAT, accept a chmod and ignore it.
+fn check_kept(actual: Mode, to: Mode) -> Trouble? {
+  if actual != to { :not_kept(actual) } else { none }
 }
 
 fn look_again(folder: io.Folder, path: Str) -> Entry {
-  if path.is_empty() {
-    return survey.entry_of(path, file_details.metadata_of(folder))
-  }
-
   metadata = file_details.metadata_in(folder, path) else fail folder.error(path, :missing)
   survey.entry_of(path, metadata)
 }

@@ -8,7 +8,7 @@ import ./rules
 
 with Fs, Disk, FileInfo, FileControl = FakeDisk.new(), Process = FakeProcess.new()
 
-// Plans to change archive/show/a from 666 to 444, and makes that change after `meanwhile`.
+// Plans to change archive/show/a to 444, and makes that change after `meanwhile`.
 fn change_after(meanwhile: fn() fails io.Error) -> Trouble? {
   seen = survey.look("archive")
   wishes = goals.by_rules(rules.parse("444 keep ."), seen.entries, History())
@@ -22,12 +22,14 @@ const layout = "755 archive/show/\n666 archive/show/a\n755 outside/\n666 outside
 
 test "a file that's as it was surveyed is changed" {
   build(layout)
+  chmod(each("666", "000"), "archive/show/a")
   expect change_after(() => {}) is none
   expect mode_of("archive/show/a") == "444"
 }
 
 test "a link that takes the place of the file or its folder isn't followed" {
   build(layout)
+  chmod(each("666", "000"), "archive/show/a")
   (gone, link) = each(
     ("archive/show/a", "soft archive/show/a ../../outside/a"),
     ("archive/show/a", "hard archive/show/a outside/a"),
@@ -44,8 +46,10 @@ test "a link that takes the place of the file or its folder isn't followed" {
 
 test "a file that has gained a link is left" {
   build(layout)
+  mode = each("666", "000")
+  chmod(mode, "archive/show/a")
   expect change_after(() => build("hard outside/b archive/show/a")) == :changed_meanwhile
-  expect mode_of("outside/b") == "666"
+  expect mode_of("outside/b") == mode
 }
 
 test "a file is left if any of its names has moved out" {

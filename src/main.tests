@@ -475,11 +475,17 @@ test "a resume and an undo at once take turns" with scenarios {
   })
 }
 
-test "a folder that's swapped for a link at any moment leads nowhere" with scenarios {
+test "a link that's swapped in at any moment leads nowhere" with scenarios {
   with_tool(() => {
     outside = "300 outside/\n666 outside/a"
     build("755 archive/\n300 archive/show/\n666 archive/show/a\n{outside}")
     write_file("rules", "444 555 .")
+    (gone, link) = each(
+      ("archive/show", "soft archive/show ../outside"),
+      ("archive/show/a", "soft archive/show/a ../../outside/a"),
+      ("archive/show/a", "hard archive/show/a outside/a"),
+    )
+
     operation = each(1..=100)
     (_, swapped) = sim.pause_at_file_operation(
       operation,
@@ -487,8 +493,8 @@ test "a folder that's swapped for a link at any moment leads nowhere" with scena
       () => run_command(apply),
       _ => {
         main_host().edit_disk(disk => disk.ignores_modes = true)
-        io.rename("archive/show", "moved")
-        build("soft archive/show ../outside")
+        io.rename(fixtures.path_of(gone), "moved")
+        build(link)
         main_host().edit_disk(disk => disk.ignores_modes = false)
       },
     )

@@ -89,3 +89,11 @@ chmod 644 sealed/rules
 expect_mode 0 sealed
 expect_exit 0 undo sealed --journal sealed-journal
 expect_mode 644 sealed/rules
+
+# Links that agree are repaired even in a folder that everyone can write to.
+mkdir -m 1777 dropbox
+touch dropbox/a
+ln dropbox/a dropbox/b
+echo '444 keep .' > rules
+expect_exit 0 apply dropbox --rules rules --journal dropbox-journal
+expect_mode 444 dropbox/a
