@@ -17,3 +17,28 @@
 4. A folder isn't shut while there's still work to do inside it.
 5. Opening a folder gives nobody but its owner any access.
 6. A preview changes nothing, and names the folders that it couldn't see into.
+
+## Other rules
+- A mode is set exactly, so `755` clears the set-ID and sticky bits. Owners and ACL entries aren't
+  edited, though on a file with an ACL the group digit is the ACL's mask, as with chmod.
+- Paths in rules match names as they're spelled on disk, including case and how an accent is encoded.
+- A file with links that weren't found is reported even if its mode is already right, unless no rule
+  gives any of its names a mode. In a preview, those links may be in a folder that's still shut.
+- Folders that a preview can't see into yet, and rules that decide nothing, don't affect the exit code.
+- Unless the tool runs as root, it reports and leaves what belongs to another account, and any change
+  that involves the set-group-ID bit of a group that the account isn't in, since undo couldn't reverse it.
+- Disks that are mounted in the archive are repaired too. A folder that's mounted twice is handled
+  under one of its names, and the other is reported.
+- A file or folder that can't be read or changed is reported, and the run goes on. The folders above
+  it still get their modes, and `resume` opens them to try again.
+- `resume` follows the rules that are saved in the journal, on the archive as it is now. After an
+  undo, it makes the repair again.
+- Undo knows a file by its path and inode number. It reports and leaves one that has been moved,
+  replaced or given another mode since the repair. A replacement that has the same inode number and
+  the repaired mode is taken for the original.
+- A journal only works on the same folder at the same real path. Only its owner can read it. A torn
+  last line is dropped, and a journal with damage before that is refused.
+- Runs that share a journal or an archive wait for each other. A preview doesn't wait.
+- Where a whole disk can't be synced, as on a network share or before Linux 5.17, the report says so.
+  A later resume or undo there also shuts a folder that has just the mode that the run opened it with.
+- The report shows control characters, and bytes that aren't UTF-8, as `\xNN`.
