@@ -84,7 +84,7 @@ interrupted and run again. Symbolic links, pipes, sockets and devices are skippe
 | 2 | It didn't start, and nothing was changed |
 | 3 | It stopped partway, or the report couldn't be written |
 
-A million files took about 20 seconds and 900 MB of memory.
+A million files took about 15 seconds and 900 MB of memory.
 
 ## How sure it is
 **Proved**
@@ -94,7 +94,8 @@ A million files took about 20 seconds and 900 MB of memory.
 - A plan has no file after a folder, and no folder after one that holds it. That a run follows this
   order is only tested.
 - Before any chmod, a record of that change, with each name and the old mode in the plan, has been
-  added to the journal and synced. Working out that old mode, and reading it back, are only tested.
+  added to the journal and synced. Working out that old mode, encoding it and reading it back are
+  only tested.
 - The mode for opening a folder adds the owner's rights to list and enter it, and nothing else.
 - A preview makes no call that changes a file.
 
