@@ -27,6 +27,7 @@
 - Folders that a preview can't see into yet, and rules that decide nothing, don't affect the exit code.
 - Unless the tool runs as root, it reports and leaves what belongs to another account, and any change
   that involves the set-group-ID bit of a group that the account isn't in, since undo couldn't reverse it.
+  If such a folder was opened to work in, it's shut again as it was.
 - Disks that are mounted in the archive are repaired too. A folder that's mounted twice is handled
   under one of its names, and the other is reported.
 - A file or folder that can't be read or changed is reported, and the run goes on. The folders above

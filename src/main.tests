@@ -1,10 +1,14 @@
 // These tests run the real main on a simulated machine.
+import file_details
 import io
 import sim
 import server/scenarios {
   CommandResult, current_failure, main_host, power_loss, read_file, run_command, write_file,
 }
+import unix { FakeProcess, Process }
 import ./fixtures { build, chmod, mode_of }
+
+with scenarios, Process = FakeProcess.new()
 
 fn with_tool(scene: fn()) { scenarios.run(main, autostart: false, scene) }
 
@@ -12,7 +16,7 @@ fn refusal(message: Str) -> CommandResult {
   CommandResult { exit_code: 2, stderr: "permrepair: {message}\n" }
 }
 
-test "rules that are missing or wrong are refused" with scenarios {
+test "rules that are missing or wrong are refused" {
   with_tool(() => {
     expect run_command("preview archive --rules rules")
       == refusal("\"rules\": no such file or folder")
@@ -60,8 +64,7 @@ fn with_theater(scene: fn()) {
   })
 }
 
-test "a preview shows the changes, the held files and the folders it can't see into"
-    with scenarios {
+test "a preview shows the changes, the held files and the folders it can't see into" {
   with_theater(() => {
     expected = """
       Would change:
@@ -123,7 +126,7 @@ const repaired_theater = """
   666 elsewhere/diary
   """
 
-test "a repair goes into shut folders, and leaves held files and what's outside" with scenarios {
+test "a repair goes into shut folders, and leaves held files and what's outside" {
   with_theater(() => {
     outcome = run_command(apply)
     expect outcome.exit_code == 1 and outcome.stderr == ""
@@ -134,7 +137,7 @@ test "a repair goes into shut folders, and leaves held files and what's outside"
   })
 }
 
-test "a link in a shut folder is found before its file is changed" with scenarios {
+test "a link in a shut folder is found before its file is changed" {
   with_tool(() => {
     build("755 archive/\n666 archive/a\n000 archive/shut/\nhard archive/shut/b archive/a")
     (shut_rule, expected) = each(("644", "644"), ("600", "666"))
@@ -145,7 +148,7 @@ test "a link in a shut folder is found before its file is changed" with scenario
   })
 }
 
-test "rules can shut every folder, and a later run opens them again" with scenarios {
+test "rules can shut every folder, and a later run opens them again" {
   with_tool(() => {
     layout = "777 archive/\n777 archive/a/\n777 archive/a/b"
     build(layout)
@@ -159,7 +162,7 @@ test "rules can shut every folder, and a later run opens them again" with scenar
   })
 }
 
-test "a journal that exists or is in the archive is refused" with scenarios {
+test "a journal that exists or is in the archive is refused" {
   with_theater(() => {
     before = modes_now(theater)
     build("soft shortcut archive/contracts")
@@ -234,7 +237,7 @@ fn lasting_modes_after(command: Str) -> Text {
   modes_now(maze)
 }
 
-test "a repair that's stopped anywhere can be finished" with scenarios {
+test "a repair that's stopped anywhere can be finished" {
   with_maze(() => {
     run_with_faults(apply)
     if read_file("journal") is none {
@@ -254,7 +257,7 @@ fn stop_while_open() {
   expect mode_of("archive/unruled") == "700"
 }
 
-test "a resume that's stopped anywhere can be run again" with scenarios {
+test "a resume that's stopped anywhere can be run again" {
   with_maze(() => {
     stop_while_open()
     run_with_faults(resume)
@@ -262,7 +265,7 @@ test "a resume that's stopped anywhere can be run again" with scenarios {
   })
 }
 
-test "a folder that was moved while it stood open is reported" with scenarios {
+test "a folder that was moved while it stood open is reported" {
   with_maze(() => {
     stop_while_open()
     chmod("700", "archive")
@@ -275,7 +278,7 @@ test "a folder that was moved while it stood open is reported" with scenarios {
   })
 }
 
-test "a journal is only used on its own archive" with scenarios {
+test "a journal is only used on its own archive" {
   with_theater(() => {
     expect run_command(apply).exit_code == 1
     wrong_folder = refusal("the journal is for another folder, which was at /here/archive")
@@ -289,7 +292,7 @@ test "a journal is only used on its own archive" with scenarios {
 
 const undo = "undo archive --journal journal"
 
-test "undo puts back every mode, and says which" with scenarios {
+test "undo puts back every mode, and says which" {
   with_maze(() => {
     expect run_command(apply).exit_code == 0
     expected = """
@@ -311,7 +314,7 @@ test "undo puts back every mode, and says which" with scenarios {
   })
 }
 
-test "a repair that's stopped anywhere can be undone" with scenarios {
+test "a repair that's stopped anywhere can be undone" {
   with_maze(() => {
     run_with_faults(apply)
     after = if read_file("journal") is none { modes_now(maze) } else { lasting_modes_after(undo) }
@@ -319,7 +322,7 @@ test "a repair that's stopped anywhere can be undone" with scenarios {
   })
 }
 
-test "an undo that's stopped anywhere can be run again" with scenarios {
+test "an undo that's stopped anywhere can be run again" {
   with_maze(() => {
     if each(true, false) { stop_while_open() } else { expect run_command(apply).exit_code == 0 }
     run_with_faults(undo)
@@ -327,7 +330,7 @@ test "an undo that's stopped anywhere can be run again" with scenarios {
   })
 }
 
-test "undo leaves what has been changed, replaced or linked since the repair" with scenarios {
+test "undo leaves what has been changed, replaced or linked since the repair" {
   with_tool(() => {
     layout = "755 archive/\n666 archive/a\n666 archive/b\n666 archive/c\n300 archive/shut/"
     build(layout)
@@ -426,7 +429,7 @@ test "preview, apply and undo agree with a simple model" (
   folder_modes: [SomeMode; 4],
   files: [ModelFile; 4],
   all_rules: List<ModelRule>,
-) with scenarios {
+) {
   layout = model_layout(folder_modes, files)
   expected = model_layout(
     List.filled_by(4, place => model_wanted(all_rules, place, true, folder_modes[place])),
@@ -456,7 +459,7 @@ fn interleave(first: Str, second: Str) {
   expect (other else run_command(second)).exit_code == 0
 }
 
-test "two repairs at once take turns" with scenarios {
+test "two repairs at once take turns" {
   with_tool(() => {
     layout = "755 archive/\n300 archive/a/\n666 archive/a/b\n666 archive/a/c"
     build(layout)
@@ -467,7 +470,7 @@ test "two repairs at once take turns" with scenarios {
   })
 }
 
-test "a resume and an undo at once take turns" with scenarios {
+test "a resume and an undo at once take turns" {
   with_maze(() => {
     stop_while_open()
     interleave(resume, undo)
@@ -475,7 +478,7 @@ test "a resume and an undo at once take turns" with scenarios {
   })
 }
 
-test "a link that's swapped in at any moment leads nowhere" with scenarios {
+test "a link that's swapped in at any moment leads nowhere" {
   with_tool(() => {
     outside = "300 outside/\n666 outside/a"
     build("755 archive/\n300 archive/show/\n666 archive/show/a\n{outside}")
@@ -504,7 +507,7 @@ test "a link that's swapped in at any moment leads nowhere" with scenarios {
   })
 }
 
-test "a second disk in the archive is repaired and synced too" with scenarios {
+test "a second disk in the archive is repaired and synced too" {
   with_tool(() => {
     layout = "777 archive/\n777 archive/disk/\n777 archive/disk/a"
     build(layout)
@@ -513,5 +516,99 @@ test "a second disk in the archive is repaired and synced too" with scenarios {
     expect run_command(apply).exit_code == 0
     power_loss()
     expect modes_now(layout) == layout.replace("777", "555")
+  })
+}
+
+const archivist = 1000
+const stranger = 7
+
+// Has the tool, and the files that are built after this, belong to a user and its own group.
+fn log_in_as(user: Int) {
+  (Process.own_user, Process.own_group) = (user, user)
+  main_host().edit_disk(disk => (disk.user, disk.group) = (user, user))
+}
+
+// Gives a file or folder another owner or group, as root could, and keeps its mode.
+fn give(name: Str, user: Int? = none, group: Int? = none) {
+  own_user = Process.own_user
+  main_host().edit_disk(disk => (disk.user, disk.ignores_modes) = (0, true))
+  mode = mode_of(name)
+  file_details.chown(fixtures.path_of(name), user, group)
+  chmod(mode, name)
+  main_host().edit_disk(disk => (disk.user, disk.ignores_modes) = (own_user, false))
+}
+
+test "what belongs to another account is reported and left, and the rest is repaired" {
+  with_tool(() => {
+    log_in_as(archivist)
+    layout = "777 archive/\n777 archive/guest/\n666 archive/guest/mine\n666 archive/guest/theirs"
+    build(layout)
+    give("archive/guest", user: stranger)
+    give("archive/guest/theirs", user: stranger)
+    write_file("rules", "644 755 .")
+    expected = """
+      Changed:
+        777 -> 755  ./
+        666 -> 644  guest/mine
+
+      Problems:
+        guest: not changed, since it belongs to another account
+        guest/theirs: not changed, since it belongs to another account
+
+      2 changed, 0 held, 2 problems.
+
+      """
+    expect run_command(apply) == CommandResult { exit_code: 1, stdout: expected }
+    expect modes_now(layout)
+      == "755 archive/\n777 archive/guest/\n644 archive/guest/mine\n666 archive/guest/theirs"
+
+    expect run_command(undo).exit_code == 0
+    expect modes_now(layout) == layout
+  })
+}
+
+test "only a member of its group sets or clears a set-group-ID bit" {
+  with_tool(() => {
+    log_in_as(archivist)
+    layout = "2755 archive/\n2750 archive/clear\n755 archive/set/"
+    build(layout)
+    for name in ["archive/clear", "archive/set"] { give(name, group: stranger) }
+    write_file("rules", "644 2755 .")
+    is_member = each(true, false)
+    if is_member { Process.own_groups = [stranger] }
+
+    outcome = run_command(apply)
+    if is_member {
+      expect outcome.exit_code == 0
+      expect modes_now(layout) == "2755 archive/\n644 archive/clear\n2755 archive/set/"
+    } else {
+      expect outcome.exit_code == 1 and outcome.stdout.count("only a member of its group") == 2
+      expect modes_now(layout) == layout
+    }
+
+    expect run_command(undo).exit_code == 0
+    expect modes_now(layout) == layout
+  })
+}
+
+test "a folder that was opened and can't be given its rule's mode is shut again" {
+  with_tool(() => {
+    log_in_as(archivist)
+    layout = "2755 archive/\n300 archive/shut/\n666 archive/shut/a"
+    build(layout)
+    give("archive/shut", group: stranger)
+    write_file("rules", "644 2755 .")
+    expected = """
+      Changed:
+        666 -> 644  shut/a
+
+      Problems:
+        shut: not changed, since only a member of its group can set its set-group-ID bit
+
+      1 changed, 0 held, 1 problem.
+
+      """
+    expect run_command(apply) == CommandResult { exit_code: 1, stdout: expected }
+    expect modes_now(layout) == layout.replace("666", "644")
   })
 }

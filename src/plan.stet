@@ -69,8 +69,22 @@ fn judge(names: Names) -> Verdict {
   if wanted == first.entry.mode and wanted == first.resting { :leave } else { :change(wanted) }
 }
 
+// Whether this is a folder that was opened to work in, and that the account can put back as it was.
+fn can_shut_again(wish: Wish, account: Account) -> Bool {
+  wish.entry.is_folder
+    and wish.entry.mode != wish.resting
+    and account.obstacle(wish.entry, wish.resting) is none
+}
+
+// The change only gives an opened folder back the mode that it had.
+spec fn shuts_again(change: Change) -> Bool {
+  change.entry().is_folder and change.names.size == 1 and change.to == change.names[0].resting
+}
+
 pub fn make(wishes: [Wish], account: Account) -> Plan {
-  claim every change in result.changes { is_unanimous(change.names, change.to) }
+  claim every change in result.changes {
+    is_unanimous(change.names, change.to) or shuts_again(change)
+  }
 
   claim every change in result.changes {
     change.names.size == wishes.count(wish => wish.entry.identity == change.names[0].entry.identity)
@@ -78,7 +92,7 @@ pub fn make(wishes: [Wish], account: Account) -> Plan {
 
   // No name of a changed file is overruled.
   claim every change in result.changes {
-    every wish in wishes {
+    shuts_again(change) or every wish in wishes {
       if wish.entry.identity == change.names[0].entry.identity { wants(wish, change.to) }
     }
   }
@@ -93,6 +107,9 @@ pub fn make(wishes: [Wish], account: Account) -> Plan {
       :hold => plan.held.push(names)
       :change(to) => if account.obstacle(names[0].entry, to) is some(trouble) {
         plan.problems.push(Problem { path: names[0].entry.path, trouble })
+        if can_shut_again(names[0], account) {
+          plan.changes.push(Change { names, to: names[0].resting })
+        }
       } else {
         plan.changes.push(Change { names, to })
       }

@@ -53,3 +53,11 @@ test "someone else's file is a problem and not a change" {
   expect make([wish("a.txt", 1, 0o644)], Account { user: 7, groups: [] })
     == Plan { problems: [Problem { path: "a.txt", trouble: :not_owner }] }
 }
+
+test "an opened folder whose rule can't be followed is a problem, and is shut again" {
+  opened = Wish { ..wish("a", 1, 0o2755), resting: 0o266 }
+  expect make([opened], archivist) == Plan {
+    changes: [Change { names: [opened], to: 0o266 }],
+    problems: [Problem { path: "a", trouble: :not_in_group }],
+  }
+}
