@@ -2,7 +2,7 @@
 import file_details
 import io
 import system
-import unix { FileControl }
+import unix { FileControl, Metadata }
 import ./modes
 
 pub fn path_of(name: Str) -> Path { system.any_path(name) }
@@ -36,7 +36,8 @@ pub fn chmod(digits: Str, name: Str) {
   file_details.chmod(path_of(name), modes.parse(digits) else panic("the test's mode is valid"))
 }
 
-pub fn mode_of(name: Str) -> Text {
-  metadata = file_details.metadata(path_of(name), false) else panic("the test's file exists")
-  metadata.mode.to_radix(8, 3)
+pub fn metadata_of(name: Str) -> Metadata {
+  file_details.metadata(path_of(name), false) else panic("the test's file exists")
 }
+
+pub fn mode_of(name: Str) -> Text { metadata_of(name).mode.to_radix(8, 3) }

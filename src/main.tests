@@ -5,10 +5,11 @@ import sim
 import server/scenarios {
   CommandResult, current_failure, main_host, power_loss, read_file, run_command, write_file,
 }
-import unix { FakeProcess, Process }
+import unix { FakeProcess, FileControl, Process }
 import ./fixtures { build, chmod, mode_of }
+import ./witness { Notebook, WatchedDisk, Witness }
 
-with scenarios, Process = FakeProcess.new()
+with scenarios, Process = FakeProcess.new(), Witness = Notebook.new()
 
 fn with_tool(scene: fn()) { scenarios.run(main, autostart: false, scene) }
 
@@ -610,5 +611,45 @@ test "a folder that was opened and can't be given its rule's mode is shut again"
       """
     expect run_command(apply) == CommandResult { exit_code: 1, stdout: expected }
     expect modes_now(layout) == layout.replace("666", "644")
+  })
+}
+
+// Runs `work`, which is at most one run of the tool, and checks each chmod on its way to `goal`.
+fn watched<T>(goal: Str, work: fn() -> T) -> T {
+  _ = Witness.take_seen()
+  outcome = work()
+  main_host().edit_disk(disk => disk.ignores_modes = true)
+  witness.check_run(Witness.take_seen(), witness.targets_of(goal))
+  main_host().edit_disk(disk => disk.ignores_modes = false)
+  outcome
+}
+
+test "a run only opens folders for their owner, and then goes from the bottom up"
+    with FileControl = WatchedDisk {} {
+  with_maze(() => {
+    expect watched(repaired_maze, () => run_command(apply)).exit_code == 0
+    expect watched(maze, () => run_command(undo)).exit_code == 0
+  })
+}
+
+test "each way of being shut is opened with just the owner's right to list and enter"
+    with FileControl = WatchedDisk {} {
+  with_tool(() => {
+    special = each(0o0000, 0o1000, 0o2000, 0o4000, 0o7000)
+    (shut, open) = each(
+      (0o000, 0o500),
+      (0o177, 0o577),
+      (0o250, 0o750),
+      (0o300, 0o700),
+      (0o404, 0o504),
+      (0o600, 0o700),
+    )
+
+    digits = (special + shut).to_radix(8, 3)
+    build("{digits} archive/\n{digits} archive/a/")
+    write_file("rules", "keep keep .")
+    _ = Witness.take_seen()
+    expect run_command(apply).exit_code == 0
+    expect Witness.take_seen().map(seen => seen.to - special) == [open, open, shut, shut]
   })
 }
