@@ -7,6 +7,7 @@ import server/scenarios {
 }
 import unix { FakeProcess, FileControl, Process }
 import ./fixtures { build, chmod, mode_of }
+import ./model { Archive, Sketch }
 import ./witness { Notebook, WatchedDisk, Witness }
 
 with scenarios, Process = FakeProcess.new(), Witness = Notebook.new()
@@ -651,5 +652,36 @@ test "each way of being shut is opened with just the owner's right to list and e
     _ = Witness.take_seen()
     expect run_command(apply).exit_code == 0
     expect Witness.take_seen().map(seen => seen.to - special) == [open, open, shut, shut]
+  })
+}
+
+fn with_archive(archive: Archive, scene: fn()) {
+  with_tool(() => {
+    if not archive.is_root { log_in_as(archivist) }
+    build(archive.layout())
+    write_file("rules", archive.rules_text())
+    for item in archive.items {
+      match item.foreign {
+        none => {}
+        some(:user) => give(item.name(item.paths[0]), user: stranger)
+        some(:group) => give(item.name(item.paths[0]), group: stranger)
+      }
+    }
+
+    scene()
+  })
+}
+
+test "preview, apply and undo agree with the model" (sketch: Sketch)
+    with FileControl = WatchedDisk {} {
+  archive = Archive(sketch)
+  (original, repaired) = (archive.modes_after(:undo), archive.modes_after(:repair))
+  with_archive(archive, () => {
+    expect run_command("preview archive --rules rules").stderr == ""
+    expect modes_now(original) == original
+    expect watched(repaired, () => run_command(apply)).stderr == ""
+    expect modes_now(original) == repaired
+    expect watched(original, () => run_command(undo)).stderr == ""
+    expect modes_now(original) == original
   })
 }

@@ -1,0 +1,213 @@
+// A plain model of the tool, on small archives in which every mode, owner, link and rule is
+// generated. It shares no code with the tool.
+
+const folder_paths: List<Text> = ["", "acts", "acts/b", "acts/b/c", "b"]
+
+pub type Place = Int where 0 <= it < 5
+
+// None is both sticky and open for all to write in, since test/run.sh has that case.
+pub table SomeMode | bits: Int {
+  sealed           | 0o000
+  unlisted         | 0o300
+  unentered        | 0o600
+  read_only        | 0o500
+  private          | 0o700
+  open             | 0o777
+  set_user_shut    | 0o4611
+  set_group        | 0o2750
+  set_group_shut   | 0o2300
+  sticky           | 0o1755
+  sticky_shut      | 0o1070
+}
+
+pub table Scope | spelling: Str {
+  everything    | "."
+  acts          | "acts"
+  nested        | "acts/b"
+  below_top     | "*"
+  one_letter    | "?"
+  two_deep      | "*/*/c"
+  any_b         | "**/b"
+  pdfs          | "**/*.pdf"
+  misspelled    | "act"
+}
+
+fn Scope.covers(self, path: Str) -> Bool {
+  slashed = "/{path}/"
+  match self {
+    :everything => true
+    :acts => slashed.starts_with("/acts/")
+    :nested => slashed.starts_with("/acts/b/")
+    :below_top => path != ""
+    :one_letter => slashed.starts_with("/b/")
+    :two_deep => slashed.starts_with("/acts/b/c/")
+    :any_b => slashed.contains("/b/")
+    :pdfs => path.ends_with(".pdf")
+    :misspelled => false
+  }
+}
+
+pub data Rule { scope: Scope, files: SomeMode?, folders: SomeMode? }
+
+fn Rule.spelling(self) -> Text { "{spell(@files)} {spell(@folders)} {@scope.spelling}" }
+
+fn spell(mode: SomeMode?) -> Text {
+  if mode is some(chosen) { octal(chosen.bits) } else { "keep" }
+}
+
+fn octal(mode: Int) -> Text { mode.to_radix(8, 3) }
+
+// What about a file or a folder isn't the account's own.
+pub type Foreign = user | group
+
+pub data Name { place: Place, is_pdf: Bool }
+
+pub type Names = one(Name) | two(Name, Name) | three(Name, Name, Name) | one_outside(Name, Name?)
+pub data Folder { mode: SomeMode, foreign: Foreign? }
+pub data File { names: Names, mode: SomeMode, foreign: Foreign? }
+pub type Rules = List<Rule> where it.size <= 4
+
+// What a test generates.
+pub data Sketch {
+  top: SomeMode,
+  folders: [Folder; 4],
+  files: [File; 4],
+  first_rule: Rule,
+  more_rules: Rules,
+  is_root: Bool,
+}
+
+// A file or a folder as it is at first. Its paths are those in the archive, in order.
+pub data Item {
+  paths: List<Text>,
+  is_folder: Bool,
+  mode: Int,
+  foreign: Foreign? = none,
+  has_name_outside: Bool = false,
+}
+
+// The name of one of an item's paths in a layout.
+pub fn Item.name(self, path: Str) -> Text {
+  if @is_folder and path != "" { "archive/{path}/" } else { "archive/{path}" }
+}
+
+pub data Archive { items: List<Item>, rules: List<Rule>, is_root: Bool }
+
+pub fn Archive.new(sketch: Sketch) -> Archive {
+  var items: List<Item> = [Item { paths: [""], is_folder: true, mode: sketch.top.bits }]
+  for at, folder in sketch.folders {
+    paths: List<Text> = [folder_paths[at + 1]]
+    items.push(Item { paths, is_folder: true, mode: folder.mode.bits, foreign: folder.foreign })
+  }
+
+  for number, file in sketch.files { items.push(item_of(file, number)) }
+  Archive { items, rules: [sketch.first_rule] + sketch.more_rules, is_root: sketch.is_root }
+}
+
+fn item_of(file: File, number: Int) -> Item {
+  names: List<Name> = match file.names {
+    :one(first) | :one_outside(first, none) => [first]
+    :two(first, second) | :one_outside(first, some(second)) => [first, second]
+    :three(first, second, third) => [first, second, third]
+  }
+
+  var paths = List<Text>()
+  for at, name in names {
+    path = "{folder_paths[name.place]}/{number}-{at}.{if name.is_pdf { "pdf" } else { "tif" }}"
+    paths.push(path.trim_prefix("/"))
+  }
+
+  Item {
+    paths: paths.sorted(),
+    is_folder: false,
+    mode: file.mode.bits,
+    foreign: file.foreign,
+    has_name_outside: file.names is :one_outside(_, _),
+  }
+}
+
+pub fn Archive.rules_text(self) -> Text { @rules.map(rule => rule.spelling()).join("\n") }
+
+// Returns the layout that `fixtures.build` takes.
+pub fn Archive.layout(self) -> Text {
+  var layout = ""
+  for number, item in @items {
+    first = item.name(item.paths[0])
+    layout.add("{octal(item.mode)} {first}\n")
+    for path in item.paths[1..] { layout.add("hard {item.name(path)} {first}\n") }
+    if item.has_name_outside { layout.add("hard outside-{number} {first}\n") }
+  }
+
+  layout
+}
+
+pub type Command = preview | repair | undo
+
+// Returns a line for each name, with the mode that it has after a repair or an undo.
+pub fn Archive.modes_after(self, command: Command) -> Text {
+  var lines = List<Text>()
+  for item in @items {
+    for path in item.paths {
+      lines.push("{octal(@target(item, command))} {item.name(path)}")
+    }
+  }
+
+  lines.join("\n")
+}
+
+// The mode that a command gives an item, or that a preview says it would.
+fn Archive.target(self, item: Item, command: Command) -> Int {
+  if command is not :undo and @fate(item, command) is :changed(to) { to } else { item.mode }
+}
+
+type Fate = left | changed(Int) | held | refused(Foreign)
+
+fn Archive.fate(self, item: Item, command: Command) -> Fate {
+  seen = @seen_paths(item, command)
+  if seen.all(path => @asked(item, path) is none) { return :left }
+  to = @wanted(item, seen[0])
+  if seen.size < item.link_count() or seen.any(path => @wanted(item, path) != to) { return :held }
+  if to == item.mode { return :left }
+  if @is_root { return :changed(to) }
+  match item.foreign {
+    some(:user) => :refused(:user)
+    some(:group) if has_group_bit(item.mode) or has_group_bit(to) => :refused(:group)
+    else => :changed(to)
+  }
+}
+
+fn Item.link_count(self) -> Int {
+  @paths.size + if @has_name_outside { 1 } else { 0 }
+}
+
+fn has_group_bit(mode: Int) -> Bool { (mode & 0o2000) != 0 }
+
+fn Archive.rule_at(self, path: Str) -> Int? {
+  @rules.find_last_where(rule => rule.scope.covers(path))
+}
+
+fn Archive.asked(self, item: Item, path: Str) -> Int? {
+  rule = @rules[try @rule_at(path)]
+  (if item.is_folder { rule.folders } else { rule.files })?.bits
+}
+
+fn Archive.wanted(self, item: Item, path: Str) -> Int { @asked(item, path) else item.mode }
+
+// The fake disk doesn't enforce the modes of another user's folders.
+fn Item.is_shut(self) -> Bool {
+  @is_folder and @foreign != :user and (@mode & 0o500) != 0o500
+}
+
+// Whether a folder is shut, and opening it would lose its set-group-ID bit.
+fn Archive.is_stuck(self, item: Item) -> Bool {
+  item.is_shut() and not @is_root and item.foreign == :group and has_group_bit(item.mode)
+}
+
+fn Archive.seen_paths(self, item: Item, command: Command) -> List<Text> {
+  closed = @items.filter(each => if command is :preview { each.is_shut() } else { @is_stuck(each) })
+  item.paths.filter(path => closed.all(folder => not is_below(path, folder.paths[0])))
+}
+
+fn is_below(path: Str, folder: Str) -> Bool {
+  if folder == "" { path != "" } else { path.starts_with("{folder}/") }
+}
