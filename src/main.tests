@@ -150,6 +150,15 @@ test "a link in a shut folder is found before its file is changed" {
   })
 }
 
+test "a changed file is listed in the place of its first name" {
+  with_tool(() => {
+    build("755 archive/\n666 archive/a\n666 archive/b\nhard archive/c archive/a")
+    write_file("rules", "644 keep .")
+    expect run_command(apply).stdout
+      .starts_with("Changed:\n  666 -> 644  a\n    also named  c\n  666 -> 644  b\n")
+  })
+}
+
 test "rules can shut every folder, and a later run opens them again" {
   with_tool(() => {
     layout = "777 archive/\n777 archive/a/\n777 archive/a/b"
@@ -359,94 +368,6 @@ test "undo leaves what has been changed, replaced or linked since the repair" {
     expect run_command(undo) == CommandResult { exit_code: 1, stdout: expected }
     expect modes_now(layout)
       == "755 archive/\n600 archive/a\n644 archive/b\n644 archive/c\n700 archive/shut/"
-  })
-}
-
-// A small archive in which every mode, second name and rule is generated.
-const model_folders: List<Text> = ["", "/a", "/a/b", "/c"]
-
-type Place = Int where 0 <= it < 4
-
-table SomeMode | digits: Str {
-  sealed       | "000"
-  unlisted     | "300"
-  unentered    | "600"
-  read_only    | "500"
-  open         | "755"
-}
-
-type SecondName = inside(Place) | outside
-data ModelFile { place: Place, mode: SomeMode, second_name: SecondName? }
-data ModelRule { place: Place, files: SomeMode?, folders: SomeMode? }
-
-// The mode that the last rule at or above a place asks for.
-fn model_wanted(
-  all_rules: [ModelRule],
-  place: Place,
-  is_folder: Bool,
-  current: SomeMode,
-) -> SomeMode {
-  var wanted = current
-  for rule in all_rules {
-    if "{model_folders[place]}/".starts_with("{model_folders[rule.place]}/") {
-      wanted = (if is_folder { rule.folders } else { rule.files }) else current
-    }
-  }
-
-  wanted
-}
-
-fn model_final_mode(all_rules: [ModelRule], file: ModelFile) -> SomeMode {
-  wanted = model_wanted(all_rules, file.place, false, file.mode)
-  is_safe = match file.second_name {
-    none => true
-    some(:inside(place)) => model_wanted(all_rules, place, false, file.mode) == wanted
-    some(:outside) => false
-  }
-
-  if is_safe { wanted } else { file.mode }
-}
-
-fn model_layout(folder_modes: [SomeMode], files: [ModelFile]) -> Text {
-  var layout = ""
-  for place, mode in folder_modes { layout.add("{mode.digits} archive{model_folders[place]}/\n") }
-  for index, file in files {
-    path = "archive{model_folders[file.place]}/file{index}"
-    layout.add("{file.mode.digits} {path}\n")
-    match file.second_name {
-      none => {}
-      some(:inside(place)) => layout.add("hard archive{model_folders[place]}/link{index} {path}\n")
-      some(:outside) => layout.add("hard link{index} {path}\n")
-    }
-  }
-
-  layout
-}
-
-fn model_rule_line(rule: ModelRule) -> Text {
-  "{rule.files?.digits else "keep"} {rule.folders?.digits else "keep"} .{model_folders[rule.place]}"
-}
-
-test "preview, apply and undo agree with a simple model" (
-  folder_modes: [SomeMode; 4],
-  files: [ModelFile; 4],
-  all_rules: List<ModelRule>,
-) {
-  layout = model_layout(folder_modes, files)
-  expected = model_layout(
-    List.filled_by(4, place => model_wanted(all_rules, place, true, folder_modes[place])),
-    files.map(file => ModelFile { ..file, mode: model_final_mode(all_rules, file) }),
-  )
-
-  with_tool(() => {
-    build(layout)
-    write_file("rules", all_rules.map(model_rule_line).join("\n"))
-    expect run_command("preview archive --rules rules").stdout.contains(" 0 problems")
-    expect modes_now(layout) == without_links(layout)
-    expect run_command(apply).stdout.contains(" 0 problems")
-    expect modes_now(layout) == without_links(expected)
-    expect run_command(undo).exit_code == 0
-    expect modes_now(layout) == without_links(layout)
   })
 }
 
@@ -672,16 +593,35 @@ fn with_archive(archive: Archive, scene: fn()) {
   })
 }
 
-test "preview, apply and undo agree with the model" (sketch: Sketch)
+// Returns the mode that each of the archive's items has now.
+fn item_modes(archive: Archive) -> List<Int> {
+  main_host().edit_disk(disk => disk.ignores_modes = true)
+  modes = archive.items.map(item => fixtures.metadata_of(item.name(item.paths[0])).mode)
+  main_host().edit_disk(disk => disk.ignores_modes = false)
+  modes
+}
+
+// Runs a command to its end, and compares its chmods, its report and the modes with the model's.
+fn check_whole_run(archive: Archive, command: model.Command, arguments: Str) {
+  before = item_modes(archive)
+  goal = archive.modes_after(command)
+  outcome = watched(goal, () => run_command(arguments))
+  expect outcome == archive.outcome(command, before, outcome.stdout)
+  expect modes_now(goal) == goal
+}
+
+test "preview, apply, undo and resume agree with the model" (sketch: Sketch)
     with FileControl = WatchedDisk {} {
   archive = Archive(sketch)
-  (original, repaired) = (archive.modes_after(:undo), archive.modes_after(:repair))
   with_archive(archive, () => {
-    expect run_command("preview archive --rules rules").stderr == ""
-    expect modes_now(original) == original
-    expect watched(repaired, () => run_command(apply)).stderr == ""
-    expect modes_now(original) == repaired
-    expect watched(original, () => run_command(undo)).stderr == ""
-    expect modes_now(original) == original
+    before = item_modes(archive)
+    _ = Witness.take_seen()
+    preview = run_command("preview archive --rules rules")
+    expect preview == archive.outcome(:preview, before, preview.stdout)
+    expect Witness.take_seen() == [] and item_modes(archive) == before
+
+    check_whole_run(archive, :repair, apply)
+    check_whole_run(archive, :undo, undo)
+    check_whole_run(archive, :repair, resume)
   })
 }

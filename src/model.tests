@@ -1,5 +1,6 @@
 // A plain model of the tool, on small archives in which every mode, owner, link and rule is
 // generated. It shares no code with the tool.
+import server/scenarios { CommandResult }
 
 const folder_paths: List<Text> = ["", "acts", "acts/b", "acts/b/c", "b"]
 
@@ -58,7 +59,10 @@ fn spell(mode: SomeMode?) -> Text {
 fn octal(mode: Int) -> Text { mode.to_radix(8, 3) }
 
 // What about a file or a folder isn't the account's own.
-pub type Foreign = user | group
+pub table Foreign | excuse: Str {
+  user            | "it belongs to another account"
+  group           | "only a member of its group can set its set-group-ID bit"
+}
 
 pub data Name { place: Place, is_pdf: Bool }
 
@@ -141,7 +145,11 @@ pub fn Archive.layout(self) -> Text {
   layout
 }
 
-pub type Command = preview | repair | undo
+pub table Command | title: Str     | counted: Str {
+  preview         | "Would change" | "to change"
+  repair          | "Changed"      | "changed"
+  undo            | "Restored"     | "restored"
+}
 
 // Returns a line for each name, with the mode that it has after a repair or an undo.
 pub fn Archive.modes_after(self, command: Command) -> Text {
@@ -210,4 +218,99 @@ fn Archive.seen_paths(self, item: Item, command: Command) -> List<Text> {
 
 fn is_below(path: Str, folder: Str) -> Bool {
   if folder == "" { path != "" } else { path.starts_with("{folder}/") }
+}
+
+// Returns what a command prints and exits with, if the items begin at the modes in `before`.
+//
+// A problem is listed under any one of its file's names, so that choice is taken from `shown`.
+pub fn Archive.outcome(self, command: Command, before: [Int], shown: Str) -> CommandResult {
+  var findings = Findings {}
+  for at, item in @items { findings.add(self, command, item, before[at], shown) }
+
+  var idle_rules = List<(Text, Text)>()
+  for at in 0..@rules.size {
+    decides = @items.any(item => @seen_paths(item, command).any(path => @rule_at(path) == at))
+    if command is not :undo and not decides { idle_rules.push(("", @rule_line(at))) }
+  }
+
+  CommandResult {
+    exit_code: if findings.held.is_empty() and findings.problems.is_empty() { 0 } else { 1 },
+    stdout: section(command.title, findings.changes)
+      + section("Held because of hard links", findings.held)
+      + section("Can't see into yet", findings.shut)
+      + section("Problems", findings.problems)
+      + section("Rules that decide nothing that was seen", idle_rules)
+      + findings.summary(command),
+  }
+}
+
+// The items of each section, with the path that they're sorted by.
+data Findings {
+  changes: List<(Text, Text)> = [],
+  held: List<(Text, Text)> = [],
+  shut: List<(Text, Text)> = [],
+  problems: List<(Text, Text)> = [],
+}
+
+fn Findings.add(edit self, archive: Archive, command: Command, item: Item, from: Int, shown: Str) {
+  seen = archive.seen_paths(item, command)
+  path = seen.first() else return
+  to = archive.target(item, command)
+  if from != to { @changes.push((path, item.change_line(from, to))) }
+  if archive.is_stuck(item) {
+    @problems.push((path, "{path}: can't see into it: access is denied"))
+  } else if command is :preview and item.is_shut() {
+    @shut.push((path, "{octal(item.mode)}  {item.label(path)}"))
+  }
+
+  if command is :undo { return }
+  match archive.fate(item, command) {
+    :left | :changed(_) => {}
+    :held => @held.push((path, archive.held_lines(item, seen)))
+    :refused(foreign) => {
+      named = seen.first_where(each => shown.contains("  {each}: not changed")) else path
+      @problems.push((named, "{named}: not changed, since {foreign.excuse}"))
+    }
+  }
+}
+
+fn Findings.summary(self, command: Command) -> Text {
+  var text = "{@changes.size} {command.counted}, {@held.size} held, "
+  text.add(@problems.size.with_noun("problem", "problems"))
+  if @shut.size > 0 {
+    text.add(", {@shut.size.with_noun("folder", "folders")} not seen into")
+  }
+
+  text + ".\n"
+}
+
+fn section(title: Str, items: [(Text, Text)]) -> Text {
+  if items.is_empty() { return "" }
+  "{title}:\n{items.sorted_by(item => item.0[..]).map(item => "  {item.1}\n").join("")}\n"
+}
+
+fn Item.label(self, path: Str) -> Text {
+  if not @is_folder { path } else if path == "" { "./" } else { "{path}/" }
+}
+
+fn Item.change_line(self, from: Int, to: Int) -> Text {
+  "{octal(from)} -> {octal(to)}  {@paths.map(path => @label(path)).join("\n    also named  ")}"
+}
+
+fn Archive.rule_line(self, at: Int) -> Text { "line {at + 1}: {@rules[at].spelling()}" }
+
+fn Archive.held_lines(self, item: Item, seen: [Text]) -> Text {
+  var reasons = List<Text>()
+  if Set.of(seen.map(path => @wanted(item, path))).size > 1 { reasons.push("its names disagree") }
+  if seen.size < item.link_count() {
+    reasons.push("it has {item.link_count()} names, with {seen.size} found")
+  }
+
+  var text = "stays {octal(item.mode)}, since {reasons.join(", and ")}"
+  for path in seen {
+    rule = if @rule_at(path) is some(at) { @rule_line(at) } else { "no rule" }
+    text.add("\n    {octal(@wanted(item, path))}  {path}  ({rule})")
+  }
+
+  text
 }

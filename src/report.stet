@@ -38,6 +38,7 @@ pub fn Report.needs_attention(self) -> Bool { not @held.is_empty() or not @probl
 pub fn Report.text(self) -> Text {
   // A folder that was only opened and shut again isn't listed.
   var changes = @changed.filter(change => change.to != change.names[0].resting)
+  for edit change in changes { change.names.sort_by(name => name.entry.path[..]) }
   changes.sort_by(change => change.entry().path[..])
   var held = copy @held
   for edit names in held { names.sort_by(name => name.entry.path[..]) }
@@ -75,7 +76,7 @@ fn Report.summary(self, change_count: Int) -> Text {
 }
 
 fn describe_change(change: Change) -> Text {
-  labels = change.names.map(name => label(name.entry)).sorted()
+  labels = change.names.map(name => label(name.entry))
   "{octal(change.names[0].resting)} -> {octal(change.to)}  {labels.join("\n    also named  ")}"
 }
 
