@@ -29,6 +29,11 @@ pub fn build(layout: Str) {
     if words is [digits, name] { chmod(digits, name) }
   }
 
+  sync()
+}
+
+// Makes what a test has set up survive a power cut.
+pub fn sync() {
   expect FileControl.sync_filesystem(io.Folder.open_to_edit(".").handle) is :done
 }
 

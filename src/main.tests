@@ -1,7 +1,7 @@
 // These tests run the real main on a simulated machine.
 import file_details
 import io
-import sim
+import sim { Sim }
 import server/scenarios {
   CommandResult, current_failure, main_host, power_loss, read_file, run_command, write_file,
 }
@@ -458,6 +458,7 @@ fn give(name: Str, user: Int? = none, group: Int? = none) {
   mode = mode_of(name)
   file_details.chown(fixtures.path_of(name), user, group)
   chmod(mode, name)
+  fixtures.sync()
   main_host().edit_disk(disk => (disk.user, disk.ignores_modes) = (own_user, false))
 }
 
@@ -602,11 +603,16 @@ fn item_modes(archive: Archive) -> List<Int> {
 }
 
 // Runs a command to its end, and compares its chmods, its report and the modes with the model's.
-fn check_whole_run(archive: Archive, command: model.Command, arguments: Str) {
+fn check_whole_run(
+  archive: Archive,
+  command: model.Command,
+  arguments: Str,
+  was_interrupted: Bool = false,
+) {
   before = item_modes(archive)
   goal = archive.modes_after(command)
   outcome = watched(goal, () => run_command(arguments))
-  expect outcome == archive.outcome(command, before, outcome.stdout)
+  expect outcome == archive.outcome(command, before, outcome.stdout, was_interrupted)
   expect modes_now(goal) == goal
 }
 
@@ -623,5 +629,76 @@ test "preview, apply, undo and resume agree with the model" (sketch: Sketch)
     check_whole_run(archive, :repair, apply)
     check_whole_run(archive, :undo, undo)
     check_whole_run(archive, :repair, resume)
+  })
+}
+
+type Interruption = kill | power_cut
+
+// Few runs on the model's archives make more file operations than this.
+const usual_operations = 160
+
+// Interrupts a command before one of its file operations, unless it ends first.
+fn interrupt(archive: Archive, command: model.Command, arguments: Str, how: Interruption) {
+  _ = watched(
+    archive.modes_after(command),
+    () => sim.pause_at_file_operation(
+      1 + Sim.below(usual_operations),
+      1s,
+      () => run_command(arguments),
+      caller => if how is :kill { sim.kill(caller) } else { power_loss() },
+    ),
+  )
+}
+
+table Recovery | command: model.Command | arguments: Str {
+  resume       | :repair                | resume
+  undo         | :undo                  | undo
+}
+
+type Attempts = List<(Recovery, Interruption)> where it.size <= 3
+
+test "however often it's interrupted, a repair can be finished or undone" (
+  sketch: Sketch,
+  first: Interruption,
+  attempts: Attempts,
+  last: Recovery,
+) with FileControl = WatchedDisk {} {
+  archive = Archive(sketch)
+  with_archive(archive, () => {
+    before = item_modes(archive)
+    interrupt(archive, :repair, apply, first)
+    for (recovery, how) in attempts {
+      interrupt(archive, recovery.command, recovery.arguments, how)
+    }
+
+    if read_file("journal") is none {
+      expect item_modes(archive) == before
+      return
+    }
+
+    check_whole_run(archive, last.command, last.arguments, was_interrupted: true)
+
+    power_loss()
+    expect modes_now(archive.modes_after(:undo)) == archive.modes_after(last.command)
+    check_whole_run(archive, :undo, undo)
+  })
+}
+
+test "a kill anywhere in apply, and then a power cut anywhere in resume, can be undone" {
+  with_tool(() => {
+    layout = "755 archive/\n666 archive/a"
+    build(layout)
+    write_file("rules", "644 keep .")
+    (kill_at, cut_at) = (each(1..=60), each(1..=50))
+    (_, killed) =
+      sim.pause_at_file_operation(kill_at, 1s, () => run_command(apply), caller => sim.kill(caller))
+    (_, cut) = sim.pause_at_file_operation(cut_at, 1s, () => run_command(resume), _ => power_loss())
+
+    // So no operation was left out.
+    if kill_at == 60 { expect killed is none }
+    if cut_at == 50 { expect cut is none }
+
+    if read_file("journal") is not none { expect run_command(undo).exit_code == 0 }
+    expect modes_now(layout) == layout
   })
 }

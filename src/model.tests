@@ -222,10 +222,21 @@ fn is_below(path: Str, folder: Str) -> Bool {
 
 // Returns what a command prints and exits with, if the items begin at the modes in `before`.
 //
-// A problem is listed under any one of its file's names, so that choice is taken from `shown`.
-pub fn Archive.outcome(self, command: Command, before: [Int], shown: Str) -> CommandResult {
+// Two choices are taken from the report that was `shown`: which of a file's names its problem is
+// listed under, and whether a folder that looks as if it was left open is counted as that.
+pub fn Archive.outcome(
+  self,
+  command: Command,
+  before: [Int],
+  shown: Str,
+  was_interrupted: Bool = false,
+) -> CommandResult {
   var findings = Findings {}
-  for at, item in @items { findings.add(self, command, item, before[at], shown) }
+  for at, item in @items {
+    now = before[at]
+    from = if was_interrupted { @resting_mode(item, command, now, shown) } else { now }
+    findings.add(self, command, item, from, shown)
+  }
 
   var idle_rules = List<(Text, Text)>()
   for at in 0..@rules.size {
@@ -242,6 +253,19 @@ pub fn Archive.outcome(self, command: Command, before: [Int], shown: Str) -> Com
       + section("Rules that decide nothing that was seen", idle_rules)
       + findings.summary(command),
   }
+}
+
+// Returns the mode that a report gives as an item's old one. After an interruption, a folder may
+// stand open, and then that's its first or its repaired mode.
+fn Archive.resting_mode(self, item: Item, command: Command, now: Int, shown: Str) -> Int {
+  to = @target(item, command)
+  var possible: List<Int> = [now]
+  for mode in [item.mode, @target(item, :repair)] {
+    if item.is_folder and (mode | 0o500) == now { possible.push(mode) }
+  }
+
+  listed = possible.first_where(from => shown.contains("  {item.change_line(from, to)}\n"))
+  listed else if possible.has(to) { to } else { now }
 }
 
 // The items of each section, with the path that they're sorted by.
