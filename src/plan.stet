@@ -12,6 +12,9 @@ pub data Wish {
 
 pub fn Wish.wanted(self) -> Mode { @asked else @resting }
 
+// Whether it has a mode that it was only given to be worked in.
+pub fn Wish.is_opened(self) -> Bool { @entry.mode != @resting }
+
 // The wishes for all the names of one file or folder that were found.
 pub type Names = List<Wish> where it.size > 0
 
@@ -58,22 +61,27 @@ fn judge(names: Names) -> Verdict {
     every name in names { name.asked is none or name.asked == names[0].entry.mode }
   }
 
+  claim if result is :leave {
+    every name in names {
+      wants(name, name.entry.mode) and name.entry.mode == name.resting
+    }
+  }
+
   if disagree(names) { return :hold }
   if not are_all_found(names) {
-    return if names.any(name => name.asked is not none) { :hold } else { :leave }
+    is_concerned = names.any(name => name.asked is not none or name.is_opened())
+    return if is_concerned { :hold } else { :leave }
   }
 
   // An opened folder may have the wanted mode by chance. Keeping that is a change to record.
-  first = names[0]
-  wanted = first.wanted()
-  if wanted == first.entry.mode and wanted == first.resting { :leave } else { :change(wanted) }
+  wanted = names[0].wanted()
+  is_right = names.all(name => name.entry.mode == wanted and not name.is_opened())
+  if is_right { :leave } else { :change(wanted) }
 }
 
 // Whether this is a folder that was opened to work in, and that the account can put back as it was.
 fn can_shut_again(wish: Wish, account: Account) -> Bool {
-  wish.entry.is_folder
-    and wish.entry.mode != wish.resting
-    and account.obstacle(wish.entry, wish.resting) is none
+  wish.entry.is_folder and wish.is_opened() and account.obstacle(wish.entry, wish.resting) is none
 }
 
 // The change only gives an opened folder back the mode that it had.
@@ -81,43 +89,131 @@ spec fn shuts_again(change: Change) -> Bool {
   change.entry().is_folder and change.names.size == 1 and change.to == change.names[0].resting
 }
 
+// The change has as many names as were found for its file, and goes against none of them.
+spec fn overrules_no_name(change: Change, wishes: [Wish]) -> Bool {
+  identity = change.names[0].entry.identity
+  change.names.size == wishes.count(wish => wish.entry.identity == identity)
+    and (shuts_again(change) or every wish in wishes {
+      if wish.entry.identity == identity { wants(wish, change.to) }
+    })
+}
+
+spec fn is_held(plan: Plan, wish: Wish) -> Bool {
+  any names in plan.held { names.has(wish) }
+}
+
+// There's a problem under one of the file's names.
+spec fn is_refused(plan: Plan, wish: Wish, wishes: [Wish]) -> Bool {
+  any problem in plan.problems {
+    any other in wishes {
+      other.entry.identity == wish.entry.identity and other.entry.path == problem.path
+    }
+  }
+}
+
+// The name has the mode that it wants, or is to get it, or the archivist is told why not.
+spec fn is_dealt_with(plan: Plan, wish: Wish, wishes: [Wish]) -> Bool {
+  wants(wish, wish.entry.mode)
+    or is_held(plan, wish)
+    or is_refused(plan, wish, wishes)
+    or any change in plan.changes { change.names.has(wish) and wants(wish, change.to) }
+}
+
+// The plan does nothing about an opened folder that the account could shut again.
+spec fn is_left_open(plan: Plan, wish: Wish, account: Account) -> Bool {
+  wish.entry.is_folder
+    and wish.entry.mode != wish.resting
+    and account.obstacle(wish.entry, wish.resting) is none
+    and not is_held(plan, wish)
+    and every change in plan.changes { not change.names.has(wish) }
+}
+
+spec fn changes_nothing_held(plan: Plan) -> Bool {
+  every names in plan.held {
+    every change in plan.changes { change.entry().identity != names[0].entry.identity }
+  }
+}
+
 pub fn make(wishes: [Wish], account: Account) -> Plan {
   claim every change in result.changes {
     is_unanimous(change.names, change.to) or shuts_again(change)
   }
 
-  claim every change in result.changes {
-    change.names.size == wishes.count(wish => wish.entry.identity == change.names[0].entry.identity)
-  }
-
-  // No name of a changed file is overruled.
-  claim every change in result.changes {
-    shuts_again(change) or every wish in wishes {
-      if wish.entry.identity == change.names[0].entry.identity { wants(wish, change.to) }
-    }
-  }
-
+  claim every change in result.changes { overrules_no_name(change, wishes) }
+  claim every change in result.changes { account.obstacle(change.entry(), change.to) is none }
   claim is_bottom_up(result.changes)
 
-  var plan = Plan {}
-  for _, group in wishes.group_by(wish => wish.entry.identity) {
-    names = Names.of(group) else panic("no group is empty")
-    match judge(names) {
-      :leave => {}
-      :hold => plan.held.push(names)
-      :change(to) => if account.obstacle(names[0].entry, to) is some(trouble) {
-        plan.problems.push(Problem { path: names[0].entry.path, trouble })
-        if can_shut_again(names[0], account) {
-          plan.changes.push(Change { names, to: names[0].resting })
-        }
-      } else {
-        plan.changes.push(Change { names, to })
-      }
+  claim every wish in wishes { is_dealt_with(result, wish, wishes) }
+  claim every wish in wishes { not is_left_open(result, wish, account) }
+
+  // A held file stays as it is, and comes with all its names that were found.
+  claim changes_nothing_held(result)
+  claim every names in result.held {
+    names == wishes.filter(wish => wish.entry.identity == names[0].entry.identity)
+  }
+
+  // Nothing is held, or made a problem, without a reason.
+  claim every names in result.held { not is_unanimous(names, names[0].wanted()) }
+  claim every problem in result.problems {
+    any wish in wishes {
+      wish.entry.path == problem.path
+        and account.obstacle(wish.entry, wish.wanted()) == problem.trouble
     }
   }
 
+  var plan = Plan {}
+  groups = wishes.group_by(wish => wish.entry.identity)
+  for _, group in groups {
+    invariant every wish in wishes {
+      _rest.has(wish.entry.identity) or is_dealt_with(plan, wish, wishes)
+    }
+
+    invariant every wish in wishes {
+      _rest.has(wish.entry.identity) or not is_left_open(plan, wish, account)
+    }
+
+    invariant every change in plan.changes { overrules_no_name(change, wishes) }
+    invariant every names in plan.held { not _rest.has(names[0].entry.identity) }
+    invariant every change in plan.changes { not _rest.has(change.entry().identity) }
+    invariant changes_nothing_held(plan)
+
+    names = Names.of(copy group) else panic("no group is empty")
+    prove names.size == wishes.count(wish => wish.entry.identity == names[0].entry.identity)
+    prove every wish in wishes {
+      if wish.entry.identity == names[0].entry.identity { names.has(wish) }
+    }
+
+    spec before = plan
+    plan.add(names, account)
+    prove if plan.changes.size > before.changes.size {
+      overrules_no_name(plan.changes[before.changes.size], wishes)
+    }
+
+    prove every wish in names { is_dealt_with(plan, wish, wishes) }
+    prove every wish in names { not is_left_open(plan, wish, account) }
+    prove every wish in wishes {
+      if is_dealt_with(before, wish, wishes) { is_dealt_with(plan, wish, wishes) }
+    }
+  }
+
+  spec unsorted = plan
   sort_bottom_up(edit plan.changes)
+  prove every change in unsorted.changes { plan.changes.has(change) }
+  prove every change in plan.changes { unsorted.changes.has(change) }
   plan
+}
+
+fn Plan.add(edit self, names: Names, account: Account) {
+  match judge(names) {
+    :leave => {}
+    :hold => @held.push(names)
+    :change(to) => if account.obstacle(names[0].entry, to) is some(trouble) {
+      @problems.push(Problem { path: names[0].entry.path, trouble })
+      if can_shut_again(names[0], account) { @changes.push(Change { names, to: names[0].resting }) }
+    } else {
+      @changes.push(Change { names, to })
+    }
+  }
 }
 
 spec fn is_inside(path: [u8], folder: [u8]) -> Bool {

@@ -61,3 +61,9 @@ test "an opened folder whose rule can't be followed is a problem, and is shut ag
     problems: [Problem { path: "a", trouble: :not_in_group }],
   }
 }
+
+test "a file whose mode changed between the survey of two names isn't taken to be right" {
+  var names = [wish("a.txt", 1, 0o666, links: 2), wish("b.txt", 1, 0o666, links: 2)]
+  (names[1].entry.mode, names[1].resting) = (0o600, 0o600)
+  expect changed_paths(make(names, archivist)) == ["a.txt"]
+}

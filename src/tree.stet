@@ -44,6 +44,13 @@ const set_group_id = 0o2000
 
 // Returns why this account can't give the entry this mode and take it back again, if it can't.
 pub fn Account.obstacle(self, entry: Entry, mode: Mode) -> Trouble? {
+  claim if @user == 0 { result is none }
+  claim if @user != 0 and @user != entry.owner { result == :not_owner }
+  claim if @user != 0 and @user == entry.owner {
+    is_safe = @groups.has(entry.group) or ((entry.mode & 0o2000) == 0 and (mode & 0o2000) == 0)
+    if is_safe { result is none } else { result == :not_in_group }
+  }
+
   if @user == root_user { return none }
   if @user != entry.owner { return :not_owner }
 
