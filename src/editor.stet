@@ -8,9 +8,15 @@ import ./plan { Change }
 import ./survey
 import ./tree { Entry, Trouble }
 
+// The latest look found the file as it was surveyed.
+spec fn is_checked(change: Change) -> Bool {
+  last is_unchanged(surveyed, _) returned true and surveyed == change.entry()
+}
+
 // Returns why the change wasn't made, if it wasn't.
 pub fn change_mode(top: io.Folder, change: Change) -> Trouble? {
-  claim before file_details.set_metadata(mode: mode) { mode == change.to }
+  claim before FileControl.chmod_in(_, _, mode) { mode == change.to and is_checked(change) }
+  claim if result is none { FileControl.chmod_in returned :done }
 
   entry = change.entry()
   {
@@ -73,6 +79,12 @@ fn look_again(folder: io.Folder, path: Str) -> Entry {
 }
 
 fn is_unchanged(surveyed: Entry, now: Entry) -> Bool {
+  claim if result {
+    now.identity == surveyed.identity and now.mode == surveyed.mode
+  }
+
+  claim if result and not surveyed.is_folder { now.links == surveyed.links }
+
   if now.identity != surveyed.identity or now.mode != surveyed.mode { return false }
   if surveyed.is_folder { return now.is_folder }
 
@@ -82,6 +94,9 @@ fn is_unchanged(surveyed: Entry, now: Entry) -> Bool {
 
 // A shut top can't be opened as a handle, so this one change goes by the archivist's own path.
 pub fn change_top_mode(archive: Path, change: Change) {
+  claim before FileControl.chmod_in(_, _, mode) { mode == change.to and is_checked(change) }
+  claim if succeeds { FileControl.chmod_in returned :done }
+
   if not is_unchanged(change.entry(), survey.top_entry(archive)) {
     fail io.error(archive, :changed)
   }

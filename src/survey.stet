@@ -15,6 +15,7 @@ pub type Survey {
   pub readonly skipped: Int = 0,  // symbolic links, pipes, sockets and devices
   entered: Set<Identity> = Set(),
 }
+  claim every entry in @shut { entry.is_folder }
 
 pub fn current_account() -> Account {
   var groups = match Process.groups() {

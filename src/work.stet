@@ -26,7 +26,24 @@ type Run {
 
 pub type Goal = follow(List<Rule>) | undo
 
+// The change adds at most the owner's rights to list and enter a folder.
+spec fn only_opens(change: Change) -> Bool {
+  change.entry().is_folder
+    and (change.to & 0o7277) == (change.entry().mode & 0o7277)
+    and (change.to & 0o500) == 0o500
+}
+
 pub fn reach(goal: Goal, archive: Path, take journal: Journal) -> Report {
+  // Until there's a plan, a run only opens folders. After that, it only makes the plan's changes.
+  claim before editor.change_top_mode(_, change) { not plan.make called and only_opens(change) }
+  claim before editor.change_mode(_, change) {
+    if plan.make called {
+      last plan.make returned planned and planned.changes.has(change)
+    } else {
+      only_opens(change)
+    }
+  }
+
   var run = Run { journal }
   account = survey.current_account()
   top = run.open_top(archive, account)
@@ -63,6 +80,8 @@ pub fn reach(goal: Goal, archive: Path, take journal: Journal) -> Report {
 }
 
 fn opening(entry: Entry) -> Change {
+  claim if entry.is_folder { only_opens(result) }
+
   to = modes.opened(entry.mode)
   Change { names: [Wish { entry, resting: entry.mode, asked: to }], to }
 }
@@ -86,11 +105,16 @@ fn Run.open_top(edit self, archive: Path, account: Account) -> io.Folder {
 
 // Surveys the whole archive. Each round opens the shut folders that the last one came to.
 fn Run.go_down(edit self, top: io.Folder, account: Account) -> Survey {
+  claim before editor.change_mode(_, change) { only_opens(change) }
+
   var seen = Survey(account)
   seen.add(top, survey.entry_of("", file_details.metadata_of(top)))
   while not seen.shut.is_empty() {
     shut = seen.take_shut()
-    opened = @make_changes(top, :open, shut.map(opening))
+    openings = shut.map(opening)
+    prove every entry in shut { entry.is_folder }
+    prove every change in openings { only_opens(change) }
+    opened = @make_changes(top, :open, openings)
     for change in opened { seen.add(top, Entry { ..change.entry(), mode: change.to }) }
     opened_paths = Set.of(opened.map(change => copy change.entry().path))
     @still_shut.append(shut.filter(entry => not opened_paths.has(entry.path)))
@@ -130,6 +154,8 @@ fn Run.make_changes(
   claim before editor.change_mode(_, change) {
     last Run.record(_, _, batch) returned _ and batch.has(change)
   }
+
+  claim before editor.change_mode(_, change) { changes.has(change) }
 
   var made = List<Change>()
   for batch in changes.chunks(batch_size) {
