@@ -221,14 +221,15 @@ spec fn is_inside(path: [u8], folder: [u8]) -> Bool {
 }
 
 // Once a folder's mode has been set, no file is changed, and nor is any folder inside it.
-spec fn is_bottom_up(changes: [Change]) -> Bool {
+pub spec fn may_follow(earlier: Change, later: Change) -> Bool {
+  if earlier.entry().is_folder {
+    later.entry().is_folder and not is_inside(later.entry().path.bytes, earlier.entry().path.bytes)
+  }
+}
+
+pub spec fn is_bottom_up(changes: [Change]) -> Bool {
   every later in 0..changes.size {
-    every earlier in 0..later {
-      if changes[earlier].entry().is_folder {
-        changes[later].entry().is_folder
-          and not is_inside(changes[later].entry().path.bytes, changes[earlier].entry().path.bytes)
-      }
-    }
+    every earlier in 0..later { may_follow(changes[earlier], changes[later]) }
   }
 }
 

@@ -33,6 +33,11 @@ spec fn only_opens(change: Change) -> Bool {
     and (change.to & 0o500) == 0o500
 }
 
+// The change isn't inside any folder whose mode has been set so far.
+spec fn keeps_order(change: Change) -> Bool {
+  every editor.change_mode(_, earlier) returned _ { plan.may_follow(earlier, change) }
+}
+
 pub fn reach(goal: Goal, archive: Path, take journal: Journal) -> Report {
   // Until there's a plan, a run only opens folders. After that, it only makes the plan's changes.
   claim before editor.change_top_mode(_, change) { not plan.make called and only_opens(change) }
@@ -42,6 +47,10 @@ pub fn reach(goal: Goal, archive: Path, take journal: Journal) -> Report {
     } else {
       only_opens(change)
     }
+  }
+
+  claim before editor.change_mode(_, change) {
+    after plan.make returned _ { keeps_order(change) }
   }
 
   var run = Run { journal }
@@ -132,6 +141,9 @@ fn Run.go_up(
   purpose: Purpose,
   changes: [Change],
 ) -> List<Change> {
+  proved require plan.is_bottom_up(changes)
+  claim before editor.change_mode(_, change) { changes.has(change) and keeps_order(change) }
+
   top_at = changes.find_where(change => change.entry().path.is_empty()) else changes.size
   var made = @make_changes(top, purpose, changes[..top_at])
   for disk in other_disks {
@@ -156,11 +168,26 @@ fn Run.make_changes(
   }
 
   claim before editor.change_mode(_, change) { changes.has(change) }
+  claim before editor.change_mode(_, change) {
+    if plan.is_bottom_up(changes) { keeps_order(change) }
+  }
+
+  claim every editor.change_mode(_, change) returned _ { changes.has(change) }
 
   var made = List<Change>()
-  for batch in changes.chunks(batch_size) {
+  for start in 0..changes.size by batch_size {
+    invariant every editor.change_mode(_, done) returned _ {
+      any at in 0..min(start, changes.size) { changes[at] == done }
+    }
+
+    batch = changes[start..].first_items(batch_size)
     @record(purpose, batch)
-    for change in batch {
+    for offset, change in batch {
+      invariant every editor.change_mode(_, done) returned _ {
+        any at in 0..start + offset { changes[at] == done }
+      }
+
+      prove change == changes[start + offset]
       if editor.change_mode(top, change) is some(trouble) {
         @problems.push(Problem { path: change.entry().path, trouble })
       } else {
