@@ -28,6 +28,8 @@ const unsynced_warning =
 
 // Adds each of these problems unless its path already has one, which is then the likely cause.
 pub fn Report.add_problems(edit self, more: [Problem]) {
+  claim every problem in old @problems { @problems.has(problem) }
+
   known = Set.of(@problems.map(problem => copy problem.path))
   @problems.append(more.filter(problem => not known.has(problem.path)))
 }

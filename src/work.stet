@@ -38,6 +38,20 @@ spec fn keeps_order(change: Change) -> Bool {
   every editor.change_mode(_, earlier) returned _ { plan.may_follow(earlier, change) }
 }
 
+// Each of the planned changes was made, or has a problem under its path.
+spec fn accounts_for(planned: [Change], made: [Change], problems: [Problem]) -> Bool {
+  every change in planned {
+    made.has(change) or any problem in problems { problem.path == change.entry().path }
+  }
+}
+
+// The editor made each of these changes, and saw that the mode took.
+spec fn were_made(changes: [Change]) -> Bool {
+  every change in changes {
+    any editor.change_mode(_, tried) returned none { tried == change }
+  }
+}
+
 pub fn reach(goal: Goal, archive: Path, take journal: Journal) -> Report {
   // Until there's a plan, a run only opens folders. After that, it only makes the plan's changes.
   claim before editor.change_top_mode(_, change) { not plan.make called and only_opens(change) }
@@ -51,6 +65,15 @@ pub fn reach(goal: Goal, archive: Path, take journal: Journal) -> Report {
 
   claim before editor.change_mode(_, change) {
     after plan.make returned _ { keeps_order(change) }
+  }
+
+  // The report leaves out nothing that was planned, and lists no change that wasn't made.
+  claim if succeeds { were_made(result.changed) }
+  claim if succeeds {
+    last plan.make returned planned
+      and result.held == planned.held
+      and accounts_for(planned.changes, result.changed, result.problems)
+      and every problem in planned.problems { result.problems.has(problem) }
   }
 
   var run = Run { journal }
@@ -144,6 +167,10 @@ fn Run.go_up(
   proved require plan.is_bottom_up(changes)
   claim before editor.change_mode(_, change) { changes.has(change) and keeps_order(change) }
 
+  claim if succeeds {
+    were_made(result) and accounts_for(changes, result, @problems)
+  }
+
   top_at = changes.find_where(change => change.entry().path.is_empty()) else changes.size
   var made = @make_changes(top, purpose, changes[..top_at])
   for disk in other_disks {
@@ -173,6 +200,11 @@ fn Run.make_changes(
   }
 
   claim every editor.change_mode(_, change) returned _ { changes.has(change) }
+  claim if succeeds {
+    were_made(result) and accounts_for(changes, result, @problems)
+  }
+
+  claim every problem in old @problems { @problems.has(problem) }
 
   var made = List<Change>()
   for start in 0..changes.size by batch_size {
@@ -180,12 +212,18 @@ fn Run.make_changes(
       any at in 0..min(start, changes.size) { changes[at] == done }
     }
 
+    invariant were_made(made)
+    invariant accounts_for(changes[..min(start, changes.size)], made, @problems)
+
     batch = changes[start..].first_items(batch_size)
     @record(purpose, batch)
     for offset, change in batch {
       invariant every editor.change_mode(_, done) returned _ {
         any at in 0..start + offset { changes[at] == done }
       }
+
+      invariant were_made(made)
+      invariant accounts_for(changes[..start + offset], made, @problems)
 
       prove change == changes[start + offset]
       if editor.change_mode(top, change) is some(trouble) {
