@@ -80,6 +80,13 @@ fn complain(exit_code: u8, message: Str) -> u8 {
 }
 
 fn main() -> u8 {
+  // A run that has a report prints all of it, or exits with 3. It exits with 0 only if all is well.
+  claim every run returned outcome { result == 3 or io.printed() == outcome.text().bytes }
+  claim every run returned outcome {
+    result == 3
+      or result == if outcome.held.is_empty() and outcome.problems.is_empty() { 0 } else { 1 }
+  }
+
   options = cli.read<Options>("permrepair") catch e { return cli.report(e) }
   outcome = run(options.command) catch e {
     return match e {

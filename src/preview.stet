@@ -8,6 +8,13 @@ import ./rules { Rule }
 import ./survey
 
 pub fn run(archive: Path, take rules: List<Rule>) -> Report uses files.read, Process {
+  claim if succeeds { last survey.look returned seen and result.shut == seen.shut }
+  claim if succeeds {
+    last plan.make returned planned
+      and result.changed == planned.changes
+      and result.held == planned.held
+  }
+
   seen = survey.look(archive)
   wishes = goals.by_rules(rules, seen.entries + seen.shut, History())
   planned = plan.make(wishes, seen.account)

@@ -38,6 +38,14 @@ pub fn Report.add_problems(edit self, more: [Problem]) {
 pub fn Report.needs_attention(self) -> Bool { not @held.is_empty() or not @problems.is_empty() }
 
 pub fn Report.text(self) -> Text {
+  // Each name of a held file gets a line, with its rule.
+  claim every names in @held {
+    every name in names { result.contains(@held_name_line(name)) }
+  }
+
+  claim every entry in @shut { result.contains(describe_shut(entry)) }
+  claim every problem in @problems { result.contains(describe_problem(problem)) }
+
   // A folder that was only opened and shut again isn't listed.
   var changes = @changed.filter(change => change.to != change.names[0].resting)
   for edit change in changes { change.names.sort_by(name => name.entry.path[..]) }
@@ -50,7 +58,7 @@ pub fn Report.text(self) -> Text {
   [
     section(@action.changed_title, changes.map(describe_change)),
     section("Held because of hard links", held.map(names => @describe_held(names))),
-    section("Can't see into yet", shut.map(entry => "{octal(entry.mode)}  {label(entry)}")),
+    section("Can't see into yet", shut.map(describe_shut)),
     section("Problems", problems.map(describe_problem)),
     section("Rules that decide nothing that was seen", @unused_rules.map(describe_rule)),
     if @is_synced { "" } else { unsynced_warning },
@@ -59,9 +67,17 @@ pub fn Report.text(self) -> Text {
 }
 
 fn section(title: Str, items: [Text]) -> Text {
+  claim every item in items { result.contains(item) }
+
   if items.is_empty() { return "" }
   var text = "{title}:\n"
-  for item in items { text.add("  {item}\n") }
+  for at, item in items {
+    invariant every earlier in items[..at] { text.contains(earlier) }
+
+    text.add("  {item}\n")
+    prove text.contains(item)
+  }
+
   text + "\n"
 }
 
@@ -83,6 +99,8 @@ fn describe_change(change: Change) -> Text {
 }
 
 fn Report.describe_held(self, names: Names) -> Text {
+  claim every name in names { result.contains(@held_name_line(name)) }
+
   first = names[0].entry
   var reasons = List<Text>()
   if plan.disagree(names) { reasons.push("its names disagree") }
@@ -93,11 +111,12 @@ fn Report.describe_held(self, names: Names) -> Text {
   }
 
   var text = "stays {octal(first.mode)}, since {reasons.join(", and ")}"
-  for name in names {
-    text.add("\n    {octal(name.wanted())}  {label(name.entry)}  ({@describe_source(name)})")
-  }
-
+  for name in names { text.add(@held_name_line(name)) }
   text
+}
+
+fn Report.held_name_line(self, name: Wish) -> Text {
+  "\n    {octal(name.wanted())}  {label(name.entry)}  ({@describe_source(name)})"
 }
 
 fn Report.describe_source(self, wish: Wish) -> Text {
@@ -109,6 +128,8 @@ fn Report.describe_source(self, wish: Wish) -> Text {
     @rules.first_where(rule => rule.line_number == line) else panic("a wish's rule exists")
   )
 }
+
+fn describe_shut(entry: Entry) -> Text { "{octal(entry.mode)}  {label(entry)}" }
 
 fn describe_rule(rule: Rule) -> Text { "line {rule.line_number}: {printable(rule.spelling())}" }
 
