@@ -4,7 +4,16 @@ import ./plan { Wish }
 import ./rules { Rule }
 import ./tree { Entry, Problem }
 
+// There's a wish for each entry, and a file's has its present mode as the one to record.
+pub spec fn are_for(wishes: [Wish], entries: [Entry]) -> Bool {
+  wishes.size == entries.size and every at, wish in wishes {
+    wish.entry == entries[at] and (wish.entry.is_folder or wish.resting == wish.entry.mode)
+  }
+}
+
 pub fn by_rules(all_rules: [Rule], entries: [Entry], past: History) -> List<Wish> {
+  claim are_for(result, entries)
+
   entries.map(entry => {
     resting = past.resting_mode(entry)
     rule = rules.deciding(all_rules, entry.path) else return Wish { entry, resting, asked: none }
@@ -25,6 +34,8 @@ pub fn unused_rules(all_rules: [Rule], wishes: [Wish]) -> List<Rule> {
 
 // Asks for the old mode of each name that still has the mode that the repair gave it.
 pub fn by_history(entries: [Entry], past: History) -> List<Wish> {
+  claim are_for(result, entries)
+
   entries.map(entry => {
     resting = past.resting_mode(entry)
     if past.repaired.get(history.key_of(entry)) is some(record) and record.to == resting {

@@ -52,6 +52,10 @@ pub fn History.note(edit self, event: Event) {
 
 // Returns the mode that the entry would have if it hadn't been opened to work in.
 pub fn History.resting_mode(self, entry: Entry) -> Mode {
+  // A file is never opened, though it can take over the name and the inode of a folder that was.
+  claim if not entry.is_folder { result == entry.mode }
+
+  if not entry.is_folder { return entry.mode }
   openings = @opened.get(key_of(entry)) else return entry.mode
   openings.last_where(record => record.to == entry.mode)?.from else entry.mode
 }

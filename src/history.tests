@@ -32,3 +32,9 @@ test "a folder that a power cut took back to an earlier opening is still known t
   expect history.resting_mode(folder(0o700)) == 0o300
   expect history.resting_mode(folder(0o500)) == 0o000
 }
+
+test "a file that has taken an opened folder's name and inode isn't taken to be open" {
+  var history = History()
+  history.note(:changing(:open, [record(0o300, 0o700)]))
+  expect history.resting_mode(Entry { ..folder(0o700), is_folder: false }) == 0o700
+}

@@ -1,5 +1,6 @@
 // The command line of permrepair.
 import cli
+import file_details
 import io
 import system
 import unix { FileControl }
@@ -10,6 +11,24 @@ import ./preview
 import ./report { Report }
 import ./rules
 import ./work
+
+// Apart from the journal, it changes nothing but modes.
+claim never uses files except [
+  files.read,
+  journal.create,
+  journal.open,
+  journal.Journal.add,
+  io.Folder.open_to_edit,
+  io.Folder.lock,
+  editor.sync_disk,
+  editor.sync_folder,
+  file_details.chmod,
+  file_details.set_metadata,
+]
+
+claim before file_details.set_metadata(_, _, _, modified, accessed, user, group) {
+  modified is none and accessed is none and user is none and group is none
+}
 
 // Every chmod goes through one of these two, which are proved to record the old mode first.
 claim never uses FileControl.chmod_in except [editor.change_mode, editor.change_top_mode]

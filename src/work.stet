@@ -67,6 +67,11 @@ pub fn reach(goal: Goal, archive: Path, take journal: Journal) -> Report {
     after plan.make returned _ { keeps_order(change) }
   }
 
+  // The plan is made from every name that was found.
+  claim before plan.make(wishes, _) {
+    last Run.go_down returned seen and goals.are_for(wishes, seen.entries)
+  }
+
   // The report leaves out nothing that was planned, and lists no change that wasn't made.
   claim if succeeds { were_made(result.changed) }
   claim if succeeds {
