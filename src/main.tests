@@ -537,6 +537,19 @@ test "a folder that was opened and can't be given its rule's mode is shut again"
   })
 }
 
+test "a shut top with another group is shut again, or isn't opened if that would lose a bit" {
+  with_tool(() => {
+    log_in_as(archivist)
+    (top, exit_code, file) = each(("300", 1, "644"), ("2300", 3, "666"))
+    layout = "{top} archive/\n666 archive/a"
+    build(layout)
+    give("archive", group: stranger)
+    write_file("rules", "644 2755 .")
+    expect run_command(apply).exit_code == exit_code
+    expect modes_now(layout) == layout.replace("666", file)
+  })
+}
+
 // Runs `work`, which is at most one run of the tool, and checks each chmod on its way to `goal`.
 fn watched<T>(goal: Str, work: fn() -> T) -> T {
   _ = Witness.take_seen()

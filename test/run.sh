@@ -97,3 +97,28 @@ ln dropbox/a dropbox/b
 echo '444 keep .' > rules
 expect_exit 0 apply dropbox --rules rules --journal dropbox-journal
 expect_mode 444 dropbox/a
+
+# There the runtime won't change one that its owner can't open. It's reported, and once the folder
+# is no longer like that, resume repairs it.
+chmod 000 dropbox/a
+echo '444 755 .' > rules
+expect_exit 1 apply dropbox --rules rules --journal unreadable-journal
+expect_text out "couldn't be changed: access is denied"
+expect_mode 0 dropbox/a
+expect_exit 0 resume dropbox --journal unreadable-journal
+expect_mode 444 dropbox/a
+
+# The tool leaves it to Linux to refuse user 0, so root can see that Linux does what the tool expects
+# for other accounts: it refuses another's file, and drops another group's set-group-ID bit.
+if [ "$(id -u)" = 0 ]; then
+  mkdir -m 755 shared shared/guests
+  touch shared/theirs
+  chmod 666 shared/theirs
+  chown 54321 shared/theirs
+  chgrp 54321 shared/guests
+  printf '644 755 .\nkeep 2755 guests\n' > rules
+  expect_exit 1 apply shared --rules rules --journal shared-journal
+  expect_text out "theirs: couldn't be changed"
+  expect_text out "guests: the disk didn't keep the new mode, and it's now 755"
+  expect_mode 666 shared/theirs
+fi
