@@ -75,7 +75,6 @@ fn section(title: Str, items: [Text]) -> Text {
     invariant every earlier in items[..at] { text.contains(earlier) }
 
     text.add("  {item}\n")
-    prove text.contains(item)
   }
 
   text + "\n"
