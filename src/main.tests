@@ -325,6 +325,35 @@ test "undo puts back every mode, and says which" {
   })
 }
 
+test "a damaged journal, or a file that isn't one, is refused and no mode is changed" {
+  with_maze(() => {
+    expect run_command(apply).exit_code == 0
+    command = each(resume, undo)
+    write_file("journal", (read_file("journal") else "").replace("\"same/b\"", "\"same/x\""))
+    expect run_command(command) == refusal("line 5 of the journal is damaged")
+
+    write_file("journal", maze_rules)
+    expect run_command(command) == refusal("the file after --journal isn't a journal")
+    expect modes_now(maze) == repaired_maze
+  })
+}
+
+test "a file that can't be changed is reported, and resume opens its folder to try again" {
+  with_tool(() => {
+    layout = "755 archive/\n755 archive/show/\n666 archive/show/a"
+    build(layout)
+    write_file("rules", "444 000 show")
+    FileControl.chmod_in.answer_next(each(:failed(:read_only), :done))
+    outcome = run_command(apply)
+    expect outcome.exit_code == 1
+    expect outcome.stdout.starts_with("Changed:\n  755 -> 000  show/\n\nProblems:\n  show/a: ")
+    expect modes_now(layout) == "755 archive/\n000 archive/show/\n666 archive/show/a"
+
+    expect run_command(resume).exit_code == 0
+    expect modes_now(layout) == "755 archive/\n000 archive/show/\n444 archive/show/a"
+  })
+}
+
 test "a repair that's stopped anywhere can be undone" {
   with_maze(() => {
     run_with_faults(apply)
