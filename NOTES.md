@@ -32,6 +32,8 @@
   under one of its names, and the other is reported.
 - A file or folder that can't be read or changed is reported, and the run goes on. The folders above
   it still get their modes, and `resume` opens them to try again.
+- In a folder that's sticky and open for all to write in, such as `1777`, a hard-linked file that its
+  owner can't read may be refused by the runtime, even in an undo. It's then reported as a problem.
 - `resume` follows the rules that are saved in the journal, on the archive as it is now. After an
   undo, it makes the repair again.
 - Undo knows a file by its path and inode number. It reports and leaves one that has been moved,

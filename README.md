@@ -87,26 +87,48 @@ interrupted and run again. Symbolic links, pipes, sockets and devices are skippe
 A million files took about 15 seconds and 900 MB of memory.
 
 ## How sure it is
+The proofs start from the names, modes and link counts that the survey found, and the mode that's
+wanted for each name. Finding those and matching the rules are only tested.
+
 **Proved**
-- Given the names that were found and the mode that each wants, a plan changes a file only if all
-  its names want that mode and there are as many as it has links. Finding the names and matching
-  the rules are only tested.
-- A plan has no file after a folder, and no folder after one that holds it. That a run follows this
-  order is only tested.
-- Before any chmod, a record of that change, with each name and the old mode in the plan, has been
-  added to the journal and synced. Working out that old mode, encoding it and reading it back are
-  only tested.
-- The mode for opening a folder adds the owner's rights to list and enter it, and nothing else.
-- A preview makes no call that changes a file.
+- **Hard links.** A file is changed only if all its names want that mode, and there are as many as it
+  has links. A file is held only if that isn't so.
+- **Nothing is dropped.** In a repair or an undo, each name that wants another mode is changed, held
+  or given a problem, under one of its file's names. The plan shuts again each opened folder that
+  the account can shut, unless it holds it.
+- **The report** has a line for each name of a held file that was found, for each problem, and for
+  each shut folder that a preview came to. All of it is printed unless the exit code is 3, and the
+  code is 0 only if nothing is held and there's no problem. What a line says, including which rule
+  it quotes, is only tested, and so is the printed list of changes.
+- **The journal comes first.** Before any chmod, a record of that change, with each name and its old
+  mode, has been added to the journal and synced, and the chmod sets the recorded mode. Working out
+  the old mode of a folder that was opened, encoding a record and reading it back are only tested.
+- **Opening.** Until it has seen the whole tree, a run changes only folders, and only by adding the
+  owner's rights to list and enter. After that, it makes only the plan's changes.
+- **Order.** Once a run has begun to give folders their lasting modes, it changes no file, and no
+  folder inside one that it has done. That the names lead to the right places on the disk is only
+  tested.
+- **Other accounts.** Unless it runs as root, a plan changes nothing that's another account's, and
+  makes no change that involves the set-group-ID bit of a group that the account isn't in. That
+  opening a folder keeps to this too is only tested.
+- A preview makes no call that changes a file. Apart from writing the journal, the other commands
+  only change modes.
 
 **Checked at run time**
 - Just before a chmod, the file has to be the one that was surveyed, with the same mode and links.
-  Afterward it has to have the new mode. A file or folder that its owner can't read has to be changed
-  by name, so another that takes its name in that instant is reported, but has been changed.
+  It's proved that no chmod skips that check. Afterward the file has to have the new mode, except
+  that a shut top is just opened. A file or folder that its owner can't read has to be changed by
+  name, so another that takes its name in that instant is reported, but has been changed.
 - The program may only edit ARCHIVE and the journal.
 
 **Only tested**
-- Resume and undo, after a simulated kill, power cut or disk failure at each file operation, and
-  after a real kill.
+- Whole runs against a plain model, which checks each chmod, the final modes and the whole report.
+  Its small archives are drawn with wildcards, set-ID and sticky bits, files with three names, and
+  other owners and groups. It runs as root or as an ordinary account.
+- Resume and undo: on those archives after up to four kills or power cuts in a row, on a fixed one
+  after simulated kills, power cuts and disk failures, and after a real kill.
 - That no symbolic link is followed, even one that's swapped in during a run.
-- Whole runs against a simple model, two runs at once, and the report.
+- Two runs at once.
+
+Other owners and groups meet an ordinary account only on a simulated disk, and so does a second
+mount. Run by root, the scripts in test/ keep user 0 and drop its privileges.
