@@ -67,6 +67,10 @@ const not_started: u8 = 2
 const stopped_partway: u8 = 3
 
 fn run(command: Command) -> Report {
+  // A report is passed on as it was made.
+  claim every work.reach returned outcome { succeeds and result == outcome }
+  claim every preview.run returned outcome { succeeds and result == outcome }
+
   match command {
     :preview(archive, flags) => {
       preview.run(archive.path(), rules.parse(io.read_text(flags.rules.path())))

@@ -8,11 +8,21 @@ import ./rules { Rule }
 import ./survey
 
 pub fn run(archive: Path, take rules: List<Rule>) -> Report uses files.read, Process {
-  claim if succeeds { last survey.look returned seen and result.shut == seen.shut }
+  claim before plan.make(wishes, _) {
+    last survey.look returned seen and goals.are_for(wishes, seen.entries + seen.shut)
+  }
+
+  claim if succeeds {
+    last survey.look returned seen
+      and result.shut == seen.shut
+      and every problem in seen.problems { result.problems.has(problem) }
+  }
+
   claim if succeeds {
     last plan.make returned planned
       and result.changed == planned.changes
       and result.held == planned.held
+      and every problem in planned.problems { result.problems.has(problem) }
   }
 
   seen = survey.look(archive)

@@ -81,6 +81,11 @@ pub fn reach(goal: Goal, archive: Path, take journal: Journal) -> Report {
       and every problem in planned.problems { result.problems.has(problem) }
   }
 
+  claim if succeeds {
+    last Run.go_down returned seen
+      and every problem in seen.problems { result.problems.has(problem) }
+  }
+
   var run = Run { journal }
   account = survey.current_account()
   top = run.open_top(archive, account)

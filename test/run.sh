@@ -108,8 +108,8 @@ expect_mode 0 dropbox/a
 expect_exit 0 resume dropbox --journal unreadable-journal
 expect_mode 444 dropbox/a
 
-# The tool leaves it to Linux to refuse user 0, so root can see that Linux does what the tool expects
-# for other accounts: it refuses another's file, and drops another group's set-group-ID bit.
+# The tool leaves it to Linux to refuse user 0, so root can see that Linux does what the tool
+# expects for other accounts: it refuses another's file, and drops another group's set-group-ID bit.
 if [ "$(id -u)" = 0 ]; then
   mkdir -m 755 shared shared/guests
   touch shared/theirs
