@@ -400,6 +400,19 @@ test "undo leaves what has been changed, replaced or linked since the repair" {
   })
 }
 
+test "a file that was made private before a second repair is private again after an undo" {
+  with_tool(() => {
+    build("755 archive/\n666 archive/contract")
+    write_file("rules", "644 keep .")
+    expect run_command(apply).exit_code == 0
+    expect run_command(undo).exit_code == 0
+    chmod("600", "archive/contract")
+    expect run_command(resume).stdout.starts_with("Changed:\n  600 -> 644  contract\n")
+    expect run_command(undo).exit_code == 0
+    expect mode_of("archive/contract") == "600"
+  })
+}
+
 // Runs `second` while `first` is paused before each of its file operations in turn.
 fn interleave(first: Str, second: Str) {
   operation = each(1..=200)
