@@ -7,7 +7,8 @@ import server/scenarios {
 }
 import unix { FakeProcess, FileControl, Process }
 import ./fixtures { build, chmod, mode_of }
-import ./model { Archive, Sketch }
+import ./model { Archive, Sketch, SomeMode }
+import ./modes { octal }
 import ./witness { Notebook, WatchedDisk, Witness }
 
 with scenarios, Process = FakeProcess.new(), Witness = Notebook.new()
@@ -410,6 +411,46 @@ test "a file that was made private before a second repair is private again after
     expect run_command(resume).stdout.starts_with("Changed:\n  600 -> 644  contract\n")
     expect run_command(undo).exit_code == 0
     expect mode_of("archive/contract") == "600"
+  })
+}
+
+type Step = resume | undo | by_hand(SomeMode)
+type Steps = List<Step> where it.size <= 8
+
+test "whatever is done between runs, undo only takes back the latest change that a repair made" (
+  is_folder: Bool,
+  first: SomeMode,
+  ruled: SomeMode,
+  steps: Steps,
+) {
+  with_tool(() => {
+    name = if is_folder { "archive/a/" } else { "archive/a" }
+    build("755 archive/\n{octal(first.bits)} {name}")
+    write_file("rules", "{octal(ruled.bits)} {octal(ruled.bits)} a")
+    expect run_command(apply).exit_code == 0
+
+    var expected = ruled, before_repair = first
+    all_steps: List<Step> = steps + [:resume, :undo]
+    for step in all_steps {
+      match step {
+        :by_hand(mode) => {
+          chmod(octal(mode.bits), name)
+          expected = mode
+        }
+        :resume => {
+          expect run_command(resume).exit_code == 0
+          if expected != ruled { before_repair = expected }
+          expected = ruled
+        }
+        :undo => {
+          if expected == ruled { expected = before_repair }
+          is_reported = before_repair != ruled and expected != before_repair
+          expect run_command(undo).exit_code == if is_reported { 1 } else { 0 }
+        }
+      }
+
+      expect mode_of(name) == octal(expected.bits)
+    }
   })
 }
 
