@@ -35,7 +35,8 @@
 - In a folder that's sticky and open for all to write in, such as `1777`, a hard-linked file that its
   owner can't read may be refused by the runtime, even in an undo. It's then reported as a problem.
 - `resume` follows the rules that are saved in the journal, on the archive as it is now. After an
-  undo, it makes the repair again.
+  undo, it makes the repair again. If it changes a file a second time, undo gives back the mode that
+  the file had just before that.
 - Undo knows a file by its path and inode number. It reports and leaves one that has been moved,
   replaced or given another mode since the repair. A replacement that has the same inode number and
   the repaired mode is taken for the original.

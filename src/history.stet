@@ -30,7 +30,7 @@ pub type History {
   // The folders that may still be open. Each has all its openings, since a power cut can take a
   // folder back to any mode that it has had since the disk was last synced.
   pub readonly opened: Map<Key, List<Record>> = Map(),
-  pub readonly repaired: Map<Key, Record> = Map(),  // the first repair of each name
+  pub readonly repaired: Map<Key, Record> = Map(),  // the latest repair of each name
 }
 
 pub fn History.new() -> History { History {} }
@@ -41,9 +41,7 @@ pub fn History.note(edit self, event: Event) {
       @opened.get_or_insert(record.key, []).push(record)
     }
     :changing(:repair, records) => for record in records {
-      if record.from != record.to and not @repaired.has(record.key) {
-        @repaired[record.key] = record
-      }
+      if record.from != record.to { @repaired[record.key] = record }
     }
     :settled(keys) => for key in keys { _ = @opened.swap_remove(key) }
     :started(_) | :changing(:undo, _) => {}

@@ -17,11 +17,13 @@ test "an opened folder rests at its earlier mode until it's settled" {
   expect history.resting_mode(folder(0o700)) == 0o700
 }
 
-test "the first real repair of a name is the one that's kept" {
+test "the latest real repair of a name is the one that's kept" {
   var history = History()
-  history.note(:changing(:repair, [record(0o300, 0o300), record(0o777, 0o555)]))
-  history.note(:changing(each(Purpose.all), [record(0o700, 0o555)]))
-  expect history.repaired.values() == [record(0o777, 0o555)]
+  history.note(:changing(:repair, [record(0o777, 0o555), record(0o300, 0o300)]))
+  purpose = each(Purpose.all)
+  history.note(:changing(purpose, [record(0o700, 0o555)]))
+  kept = if purpose is :repair { 0o700 } else { 0o777 }
+  expect history.repaired.values() == [record(kept, 0o555)]
 }
 
 test "a folder that a power cut took back to an earlier opening is still known to be open" {
