@@ -15,6 +15,12 @@ fn add(event: Event) {
   journal.add(event)
 }
 
+// Leaves what a run would that was killed between a write and its sync.
+fn add_unsynced(bytes: [u8]) {
+  var log = io.open_appender("journal")
+  log.add(bytes)
+}
+
 fn repaired_paths() -> List<Text> { open("journal").history.repaired.keys().map(key => key.path) }
 
 test "any name reads back after a power cut" (name: List<u8>) {
@@ -34,6 +40,16 @@ test "a torn last line is dropped, and the next goes in its place" {
   Fs.files["journal"].extend(torn)
   add(repair_of("c"))
   expect repaired_paths() == ["a", "c"]
+}
+
+test "a line that a killed run hadn't synced isn't torn once the next run has added to it" {
+  create("journal", start)
+  add(repair_of("a"))
+  add_unsynced(encode(repair_of("b".repeat(2000))))
+  Disk.power_loss_after = each(0..4)
+  add(repair_of("c")) catch _ {}
+  Disk.restart(each(0..40))
+  expect repaired_paths().has("a")
 }
 
 test "damage before the last line is refused, and the file is left alone" {
