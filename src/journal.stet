@@ -19,6 +19,11 @@ pub fn create(path: Path, take start: Start) {
 }
 
 pub fn open(path: Path) -> Journal {
+  // What an earlier run left is on the disk before this one can add to it.
+  claim if succeeds { io.Appender.sync returned _ }
+  claim io.Appender.add never called
+  claim before io.Appender.cut_to(_, _) { io.Appender.sync never called }
+
   if not io.exists(path) { fail io.error(path, :missing) }  // An appender would create it.
   var log = io.open_appender(path)
   contents = decode(log.file.read_all())
@@ -29,6 +34,7 @@ pub fn open(path: Path) -> Journal {
 // Returns once the event would survive a power cut.
 pub fn Journal.add(edit self, event: Event) {
   claim before io.Appender.add(_, line) { line == encode(event).bytes }
+  claim io.Appender.add.calls.size <= 1
   claim before io.Appender.sync(_) { io.Appender.add returned _ }
   claim if succeeds { io.Appender.sync returned _ }
 
