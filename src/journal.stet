@@ -28,6 +28,7 @@ pub fn open(path: Path) -> Journal {
   var log = io.open_appender(path)
   contents = decode(log.file.read_all())
   log.cut_to(contents.intact_size)
+  log.sync()
   Journal { start: contents.start, history: contents.history, log }
 }
 

@@ -263,7 +263,7 @@ test "a repair that's stopped anywhere can be finished" {
 
 // Has a failing disk stop an apply just after it has opened the maze's first folders.
 fn stop_while_open() {
-  main_host().edit_disk(disk => disk.syncs_before_failure = 5)
+  main_host().edit_disk(disk => disk.syncs_before_failure = 6)
   expect run_command(apply).exit_code == 3
   main_host().edit_disk(disk => disk.syncs_before_failure = none)
   expect mode_of("archive/unruled") == "700"
