@@ -339,6 +339,31 @@ test "a damaged journal, or a file that isn't one, is refused and no mode is cha
   })
 }
 
+// Repairs one file, so that the journal has three lines, and then damages the journal.
+fn repair_and_damage(damage: fn(Str) -> Text) {
+  build("755 archive/\n666 archive/a")
+  write_file("rules", "644 keep .")
+  expect run_command(apply).exit_code == 0
+  write_file("journal", damage(read_file("journal") else ""))
+}
+
+test "damage to the line before the last is refused, even if the last is damaged too" {
+  with_tool(() => {
+    (good, bad) = each(("]]}\n", "]]} "), ("]}\n", "]?\n"))
+    repair_and_damage(journal => journal.replace(good, bad))
+    damaged = read_file("journal")
+    expect run_command(undo) == refusal("line 2 of the journal is damaged")
+    expect read_file("journal") == damaged
+  })
+}
+
+test "a journal that was cut short isn't used without a warning" {
+  with_tool(() => {
+    repair_and_damage(journal => journal[..journal.size - 40])
+    expect run_command(undo).stderr.contains("from line 2, is incomplete")
+  })
+}
+
 test "a file that can't be changed is reported, and resume opens its folder to try again" {
   with_tool(() => {
     layout = "755 archive/\n755 archive/show/\n666 archive/show/a"
