@@ -3,7 +3,8 @@ import file_details
 import io
 import sim { Sim }
 import server/scenarios {
-  CommandResult, current_failure, main_host, power_loss, read_file, run_command, write_file,
+  CommandResult, current_failure, main_host, power_loss, read_file, read_file_bytes, run_command,
+  write_file,
 }
 import unix { FakeProcess, FileControl, Process }
 import ./fixtures { build, chmod, mode_of }
@@ -361,6 +362,42 @@ test "a journal that was cut short isn't used without a warning" {
   with_tool(() => {
     repair_and_damage(journal => journal[..journal.size - 40])
     expect run_command(undo).stderr.contains("from line 2, is incomplete")
+  })
+}
+
+type Offset = Int where 0 <= it < 300
+type Junk = Int where 0 <= it < 128
+
+test "no damage to a journal goes unmentioned, and only its last write is ever dropped" (
+  from_end: Offset,
+  length: Offset,
+  junk: Junk?,
+) {
+  with_tool(() => {
+    repair_and_damage(journal => journal)
+    whole = read_file_bytes("journal") else []
+    at = max(whole.size - 1 - from_end, 0)
+    var damaged = copy whole
+    if junk is some(byte) {
+      for index in at..min(at + 1 + length, whole.size) { damaged[index] = u8(byte) }
+    } else {
+      damaged.truncate(at)
+    }
+
+    // Nothing tells a journal that's cut between two lines from one whose run stopped there.
+    if whole.starts_with(damaged) and damaged.ends_with("\n") { return }
+    write_file("journal", damaged)
+    outcome = run_command(undo)
+    expect outcome.stderr != ""
+
+    last_line = whole.split('\n').list()[2]
+    if at < whole.size - 1 - last_line.size and damaged.contains(last_line[..20]) {
+      expect outcome.exit_code == 2
+    }
+
+    if outcome.exit_code == 2 {
+      expect read_file_bytes("journal") == damaged and mode_of("archive/a") == "644"
+    }
   })
 }
 
