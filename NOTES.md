@@ -41,7 +41,8 @@
   replaced or given another mode since the repair. A replacement that has the same inode number and
   the repaired mode is taken for the original.
 - A journal only works on the same folder at the same real path. Only its owner can read it. A torn
-  last line is dropped, and a journal with damage before that is refused.
+  last line is dropped, with a warning on standard error. A journal with damage before that is
+  refused, unless the damage also hides where the last line began, and so passes for a torn line.
 - Runs that share a journal or an archive wait for each other. A preview doesn't wait.
 - Where a whole disk can't be synced, as on a network share or before Linux 5.17, the report says so.
   A later resume or undo there also shuts a folder that has just the mode that the run opened it with.

@@ -42,11 +42,19 @@ fn open_journal(archive: Path, journal_path: Path) -> Journal {
   inode = survey.top_entry(archive).identity.inode
   check_outside(journal_path, archive)
   opened = journal.open(journal_path)
+  if opened.torn_line is some(line_number) { io.print_error(torn_warning(line_number)) }
   if opened.start.inode != inode or opened.start.archive != io.real_path(archive) {
     fail Refusal.other_archive(opened.start.archive)
   }
 
   opened
+}
+
+// Nothing tells a write that a power cut tore from a journal that was cut short afterward.
+pub fn torn_warning(line_number: Int) -> Text {
+  "permrepair: the end of the journal, from line {line_number}, is incomplete and was dropped. "
+    + "That's harmless if a run was interrupted there. If the file was cut short or damaged, "
+    + "some old modes may be lost, so look for a good copy."
 }
 
 // Inside the archive, a rule could shut the journal away from the run that needs it.

@@ -8,7 +8,12 @@ import system
 import ./history { Event, History, Start }
 
 // Other runs with the same journal wait until this is dropped.
-pub type Journal { pub readonly start: Start, pub readonly history: History, log: io.Appender }
+pub type Journal {
+  pub readonly start: Start,
+  pub readonly history: History,
+  pub readonly torn_line: Int?,  // the number of the line that was dropped as it was opened
+  log: io.Appender,
+}
 
 pub type Unusable = not_a_journal | damaged(line_number: Int)
 
@@ -29,7 +34,7 @@ pub fn open(path: Path) -> Journal {
   contents = decode(log.file.read_all())
   log.cut_to(contents.intact_size)
   log.sync()
-  Journal { start: contents.start, history: contents.history, log }
+  Journal { start: contents.start, history: contents.history, torn_line: contents.torn_line, log }
 }
 
 // Returns once the event would survive a power cut.
@@ -58,7 +63,15 @@ fn checked_body(line: [u8]) -> [u8]? {
   if sum == checksum(body).bytes { body } else { none }
 }
 
-data Contents { start: Start, history: History, intact_size: Size }
+// Whether a second event begins in these bytes, even if it's damaged or its line break is lost. No
+// name can look like one, since its quotes are escaped.
+fn has_second_event(bytes: [u8]) -> Bool {
+  shortest_line = encode(:settled([]))
+  rest = bytes.slice(shortest_line.size, bytes.size) else return false
+  rest.contains(` {"changing":`) or rest.contains(` {"settled":`)
+}
+
+data Contents { start: Start, history: History, intact_size: Size, torn_line: Int? }
 
 fn decode(bytes: [u8]) -> Contents {
   var start: Start? = none, history = History(), intact_size = 0
@@ -78,5 +91,10 @@ fn decode(bytes: [u8]) -> Contents {
     intact_size += line.size + 1
   }
 
-  Contents { start: start else fail Unusable.not_a_journal, history, intact_size }
+  first = start else fail Unusable.not_a_journal
+  torn = bytes[intact_size..]
+  line_number = first_bad_line else lines.size
+  if has_second_event(torn) { fail Unusable.damaged(line_number) }
+  torn_line = if torn.is_empty() { none } else { line_number }
+  Contents { start: first, history, intact_size, torn_line }
 }

@@ -236,11 +236,20 @@ fn run_with_faults(command: Str) {
   simulate(() => { _ = run_command(command) })
 }
 
+// What the next run has to say of a write to the journal that was cut short, or partly lost.
+fn expected_warning() -> Text {
+  journal = read_file_bytes("journal") else []
+  intact = journal[..journal.find_or_end(0)]
+  if intact.size == journal.size and intact.ends_with("\n") { return "" }
+  "{commands.torn_warning(intact.count(byte => byte == '\n') + 1)}\n"
+}
+
 // Runs a command that has to succeed, and returns the maze's modes after a power cut. If the
 // tool warns that it couldn't sync, this follows its advice.
 fn lasting_modes_after(command: Str) -> Text {
+  warning = expected_warning()
   outcome = run_command(command)
-  expect outcome.exit_code == 0 and outcome.stderr == ""
+  expect outcome.exit_code == 0 and outcome.stderr == warning
   power_loss()
   if outcome.stdout.contains("This disk can't be synced.") {
     expect current_failure() == :unsupported
