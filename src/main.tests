@@ -175,6 +175,26 @@ test "rules can shut every folder, and a later run opens them again" {
   })
 }
 
+test "a top that can be entered but not listed is opened when it's named by a dot" {
+  with_tool(() => {
+    layout = "300 archive/\n666 archive/a"
+    build(layout)
+    write_file("rules", "644 755 .")
+    expect run_command("apply archive/. --rules rules --journal journal").exit_code == 0
+    expect modes_now(layout) == "755 archive/\n644 archive/a"
+  })
+}
+
+test "a run doesn't shut itself out of a journal that's named by way of the archive" {
+  with_tool(() => {
+    layout = "755 archive/\n755 archive/show/"
+    build(layout)
+    write_file("rules", "600 600 .")
+    expect run_command("apply archive --rules rules --journal archive/show/../../j").exit_code == 0
+    expect modes_now(layout) == layout.replace("755", "600")
+  })
+}
+
 test "a journal that exists or is in the archive is refused" {
   with_theater(() => {
     before = modes_now(theater)

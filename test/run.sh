@@ -90,6 +90,12 @@ expect_mode 0 sealed
 expect_exit 0 undo sealed --journal sealed-journal
 expect_mode 644 sealed/rules
 
+# It may be started in a top that it can't list, with a journal that's named by way of that top.
+mkdir -m 300 unlisted
+echo '600 600 .' > rules
+(cd unlisted && expect_exit 0 apply . --rules ../rules --journal "$here/unlisted/../dot-journal")
+expect_mode 600 unlisted
+
 # Links that agree are repaired even in a folder that everyone can write to.
 mkdir -m 1777 dropbox
 touch dropbox/a
