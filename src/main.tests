@@ -195,6 +195,25 @@ test "a run doesn't shut itself out of a journal that's named by way of the arch
   })
 }
 
+test "any name for the archive or the journal that works as a run starts works to its end" {
+  with_tool(() => {
+    archive = each("archive/", "archive/.", "archive/show/..", "link", "link/.", "/here/archive")
+    journal = each("journal", "archive/../journal", "link/show/../../journal")
+    (first, ruled) = (each("100", "755"), each("000", "300", "600"))
+    layout = "{first} archive/\n{first} archive/show/"
+    build("{layout}\nsoft link archive")
+    write_file("rules", "keep {ruled} .")
+    expect run_command("apply {archive} --rules rules --journal {journal}").exit_code == 0
+    expect modes_now(layout) == layout.replace(first, ruled)
+
+    can_enter = ruled == "300"
+    expect run_command(
+      if can_enter { "undo {archive} --journal {journal}" } else { undo }
+    ).exit_code == 0
+    expect modes_now(layout) == layout
+  })
+}
+
 test "a journal that exists or is in the archive is refused" {
   with_theater(() => {
     before = modes_now(theater)
