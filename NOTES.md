@@ -43,6 +43,8 @@
 - A journal only works on the same folder at the same real path. Only its owner can read it. A torn
   last line is dropped, with a warning on standard error. A journal with damage before that is
   refused, unless the damage also hides where the last line began, and so passes for a torn line.
+- Once a folder can't be entered, Linux refuses a path through it, such as `.` or
+  `archive/../journal`. A run that has started isn't affected, but the next needs another path.
 - Runs that share a journal or an archive wait for each other. A preview doesn't wait.
 - Where a whole disk can't be synced, as on a network share or before Linux 5.17, the report says so.
   A later resume or undo there also shuts a folder that has just the mode that the run opened it with.

@@ -1,5 +1,7 @@
 // The commands that change the archive, and what each checks before it starts.
+import file_details
 import io
+import system
 import ./history { Start }
 import ./journal { Journal }
 import ./report { Report }
@@ -21,7 +23,7 @@ pub fn apply(archive: Path, rules_text: Str, journal_path: Path) -> Report {
     fail Refusal.journal_exists
   }
 
-  run(:follow(parsed), archive, journal.open(journal_path))
+  run(:follow(parsed), archive, journal.open(direct(journal_path)))
 }
 
 pub fn resume(archive: Path, journal_path: Path) -> Report {
@@ -35,13 +37,21 @@ pub fn undo(archive: Path, journal_path: Path) -> Report {
 }
 
 fn run(goal: work.Goal, archive: Path, take opened: Journal) -> Report {
-  work.reach(goal, archive, opened) catch cause { fail Stopped { cause } }
+  top = direct(archive)
+  work.reach(goal, top, opened) catch cause { fail Stopped { cause } }
+}
+
+// Returns the real path of something that the archivist named. As it was given, as `.` or
+// `archive/../journal`, the path may lead through a folder that's shut, or that the run will shut.
+fn direct(path: Path) -> Path {
+  // Unlike `real_path`, `resolve_link` refuses a link that another account planted in /tmp.
+  system.any_path(io.real_path(file_details.resolve_link(path)))
 }
 
 fn open_journal(archive: Path, journal_path: Path) -> Journal {
   inode = survey.top_entry(archive).identity.inode
   check_outside(journal_path, archive)
-  opened = journal.open(journal_path)
+  opened = journal.open(direct(journal_path))
   if opened.torn_line is some(line_number) { io.print_error(torn_warning(line_number)) }
   if opened.start.inode != inode or opened.start.archive != io.real_path(archive) {
     fail Refusal.other_archive(opened.start.archive)

@@ -92,7 +92,7 @@ fn is_unchanged(surveyed: Entry, now: Entry) -> Bool {
   now.links == surveyed.links and (now.links == 1 or now.status_changed == surveyed.status_changed)
 }
 
-// A shut top can't be opened as a handle, so this one change goes by the archivist's own path.
+// A shut top can't be opened as a handle, so this one change goes by its real path.
 pub fn change_top_mode(archive: Path, change: Change) {
   claim before FileControl.chmod_in(_, _, mode) { mode == change.to and is_checked(change) }
   claim if succeeds { FileControl.chmod_in returned :done }
@@ -101,7 +101,7 @@ pub fn change_top_mode(archive: Path, change: Change) {
     fail io.error(archive, :changed)
   }
 
-  file_details.chmod(file_details.resolve_link(archive), change.to)
+  file_details.chmod(archive, change.to)
 }
 
 // Makes the changed modes on a folder's disk survive a power cut. Returns false if the system has

@@ -895,14 +895,14 @@ test "a kill anywhere in apply, and then a power cut anywhere in resume, can be 
     layout = "755 archive/\n666 archive/a"
     build(layout)
     write_file("rules", "644 keep .")
-    (kill_at, cut_at) = (each(1..=60), each(1..=50))
+    (kill_at, cut_at) = (each(1..=70), each(1..=60))
     (_, killed) =
       sim.pause_at_file_operation(kill_at, 1s, () => run_command(apply), caller => sim.kill(caller))
     (_, cut) = sim.pause_at_file_operation(cut_at, 1s, () => run_command(resume), _ => power_loss())
 
     // So no operation was left out.
-    if kill_at == 60 { expect killed is none }
-    if cut_at == 50 { expect cut is none }
+    if kill_at == 70 { expect killed is none }
+    if cut_at == 60 { expect cut is none }
 
     if read_file("journal") is not none { expect run_command(undo).exit_code == 0 }
     expect modes_now(layout) == layout
