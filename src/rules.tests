@@ -30,3 +30,8 @@ test "a star doesn't cover the archive's top" { expect deciding(parse("644 755 *
 test "any text is parsed or refused without a crash" (text: Text) {
   _ = parse(text) catch _ {}
 }
+
+test "a backslash keeps a space at the end of a path" {
+  rules = parse("644 755 .\n600 700 contracts\\ \n")
+  expect deciding(rules, "contracts /lead.pdf")?.line_number == 2
+}
