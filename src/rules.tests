@@ -35,3 +35,28 @@ test "a backslash keeps a space at the end of a path" {
   rules = parse("644 755 .\n600 700 contracts\\ \n")
   expect deciding(rules, "contracts /lead.pdf")?.line_number == 2
 }
+
+table Awkward | char: Char {
+  letter      | 'a'
+  accented    | 'è'
+  space       | ' '
+  tab         | '\t'
+  backslash   | '\\'
+  star        | '*'
+  question    | '?'
+  hash        | '#'
+}
+
+type Name = List<Awkward> where 1 <= it.size <= 4
+
+test "any name can be written with backslashes, and its rule covers no other" (
+  name: Name,
+  other: Name,
+) {
+  escaped = name.map(part => "\\{part.char}").join("")
+  rules = parse("600 700 {escaped}{each("", " \t", "/")}{each("", "\n", "\r\n")}")
+  for tried in [name, other] {
+    is_covered = deciding(rules, tried.map(part => "{part.char}").join("")) is not none
+    expect is_covered == (tried == name)
+  }
+}
