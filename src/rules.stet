@@ -29,7 +29,7 @@ const byte_order_mark = "\u{feff}"
 pub fn parse(text: Str) -> List<Rule> {
   var rules = List<Rule>()
   for index, untrimmed in text.trim_prefix(byte_order_mark).lines() {
-    line = untrimmed.trim()
+    line = trim_line(untrimmed)
     if line.is_empty() or line.starts_with("#") { continue }
     line_number = index + 1
     rules.push(parse_rule(line, line_number) catch mistake {
@@ -38,6 +38,18 @@ pub fn parse(text: Str) -> List<Rule> {
   }
 
   rules
+}
+
+// Removes the white space around a line, except for a character that a backslash makes plain.
+fn trim_line(untrimmed: Str) -> Str {
+  line = untrimmed.trim_start()
+  end = line.trim_end().size
+  var at = 0
+  while at < end {
+    at += if line[at] == '\\' { 2 } else { 1 }
+  }
+
+  line.first_bytes(at)
 }
 
 fn parse_rule(line: Str, line_number: Int) -> Rule {
