@@ -1,6 +1,7 @@
 #!/usr/bin/env python3
 """Kills the built program in the middle of a large repair, and then finishes and undoes it."""
 import os
+import resource
 import subprocess
 import sys
 import time
@@ -40,6 +41,21 @@ def build():
         folder = inner
 
 
+def preview_cpu_seconds(rules):
+    before = resource.getrusage(resource.RUSAGE_CHILDREN)
+    run("preview", "archive", "--rules", rules)
+    after = resource.getrusage(resource.RUSAGE_CHILDREN)
+    return after.ru_utime + after.ru_stime - before.ru_utime - before.ru_stime
+
+
+def check_many_rules():
+    """A rule for each production mustn't cost every file a look at each of them."""
+    with open("many-rules", "w") as rules:
+        rules.write("444 555 .\n")
+        rules.writelines(f"444 555 show-{show}\n" for show in range(10_000))
+    assert preview_cpu_seconds("many-rules") < 5 * preview_cpu_seconds("rules") + 1
+
+
 def kill_partway():
     process = subprocess.Popen(
         PROGRAM + ["apply", "archive", "--rules", "rules", "--journal", "journal"],
@@ -56,7 +72,7 @@ try:
     with open("rules", "w") as rules:
         rules.write("444 555 .\n")
     before = modes()
-    run("preview", "archive", "--rules", "rules")
+    check_many_rules()
     kill_partway()
     run("resume", "archive", "--journal", "journal")
     assert {(kind, mode) for _, kind, mode in modes()} == {("f", "444"), ("d", "555")}
