@@ -14,9 +14,10 @@ pub spec fn are_for(wishes: [Wish], entries: [Entry]) -> Bool {
 pub fn by_rules(all_rules: [Rule], entries: [Entry], past: History) -> List<Wish> {
   claim are_for(result, entries)
 
+  index = rules.Index(all_rules)
   entries.map(entry => {
     resting = past.resting_mode(entry)
-    rule = rules.deciding(all_rules, entry.path) else return Wish { entry, resting, asked: none }
+    rule = index.deciding(entry.path) else return Wish { entry, resting, asked: none }
     asked = if entry.is_folder { rule.folder_mode } else { rule.file_mode }
     Wish { entry, resting, asked, rule_line: rule.line_number }
   })

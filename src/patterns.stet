@@ -23,6 +23,13 @@ pub fn Pattern.parse(text: Str) -> Pattern? {
   pattern
 }
 
+const special = ascii_set(`*?\`)
+
+// Returns the names that every path that it covers begins with, as far as they're spelled plainly.
+pub fn Pattern.plain_start(self) -> [Text] {
+  @head[..@head.find_where(name => name.find_in(special) is not none) else @head.size]
+}
+
 // `names` is a path below the archive's top, which itself has no names.
 pub fn Pattern.covers(self, names: [Str]) -> Bool {
   if not starts_with(names, @head) { return false }

@@ -75,10 +75,31 @@ fn parse_mode(word: Str) -> Mode? {
   modes.parse(word) else fail Mistake.bad_mode
 }
 
+// Files each rule under the plain start of its path, so that a name needn't be tried against the
+// rules for every other production.
+pub type Index { rules: [Rule], positions: Map<Text, List<Int>>, max_depth: Size }
+
+pub fn Index.new(rules: [Rule]) -> Index {
+  var index = Index { rules, positions: Map(), max_depth: 0 }
+  for at, rule in rules {
+    start = rule.pattern.plain_start()
+    index.positions.get_or_insert(start.join("/"), []).push(at)
+    index.max_depth = max(index.max_depth, start.size)
+  }
+
+  index
+}
+
 // Returns the rule that decides a path, which is "" for the archive's top.
-pub fn deciding(rules: [Rule], path: Str) -> read Rule? {
+pub fn Index.deciding(self, path: Str) -> read Rule? {
   names = if path.is_empty() { List<Str>() } else { path.split('/').list() }
-  rules.last_where(rule => rule.pattern.covers(names))
+  var found = List<Int>()
+  for depth in 0..=min(names.size, @max_depth) {
+    filed = @positions.get(names[..depth].join("/")) else continue
+    if filed.last_where(at => @rules[at].pattern.covers(names)) is some(last) { found.push(last) }
+  }
+
+  @rules[try found.max()]
 }
 
 // Returns the rule as it's written, with single spaces.
