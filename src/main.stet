@@ -110,6 +110,10 @@ fn main() -> u8 {
       or result == if outcome.held.is_empty() and outcome.problems.is_empty() { 0 } else { 1 }
   }
 
+  // A run that fails never passes for one that's done, nor for one that didn't start if it did.
+  claim if run called and not run returned _ { result == 2 or result == 3 }
+  claim if work.reach called { result != 2 }
+
   options = cli.read<Options>("permrepair") catch e { return cli.report(e) }
   outcome = run(options.command) catch e {
     return match e {

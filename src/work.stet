@@ -67,6 +67,17 @@ pub fn reach(goal: Goal, archive: Path, take journal: Journal) -> Report {
     after plan.make returned _ { keeps_order(change) }
   }
 
+  // Each change is recorded as what it is, since undo and resume go by that.
+  claim before Run.record(_, purpose, _) {
+    if not plan.make called {
+      purpose is :open
+    } else if goal is :undo {
+      purpose is :undo
+    } else {
+      purpose is :repair
+    }
+  }
+
   // The plan is made from every name that was found.
   claim before plan.make(wishes, _) {
     last Run.go_down returned seen and goals.are_for(wishes, seen.entries)
@@ -250,7 +261,7 @@ fn Run.make_changes(
 fn Run.record(edit self, purpose: Purpose, changes: [Change]) {
   claim if succeeds { Journal.add returned _ }
   claim before Journal.add(_, event) {
-    event is :changing(_, records) and every change in changes {
+    event is :changing(recorded, records) and recorded == purpose and every change in changes {
       every name in change.names {
         any record in records {
           record.key.path == name.entry.path
