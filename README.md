@@ -84,11 +84,13 @@ interrupted and run again. Symbolic links, pipes, sockets and devices are skippe
 | 2 | It didn't start, and nothing was changed |
 | 3 | It stopped partway, or the report couldn't be written |
 
-A million files took about 15 seconds and 900 MB of memory.
+A million files took about 15 seconds and 900 MB of memory. Thousands of rules add little to that
+if they name their folders plainly, but one such as `**/contracts` is tried against every name.
 
 ## How sure it is
 The proofs start from the names, modes and link counts that the survey found, and the mode that's
-wanted for each name. Finding those and matching the rules are only tested.
+wanted for each name. Finding those, matching the rules, and working out from the journal what an
+undo should put back or report as gone or changed are only tested.
 
 **Proved**
 - **Hard links.** A file is changed only if all its names want that mode, and there are as many as it
@@ -100,6 +102,7 @@ wanted for each name. Finding those and matching the rules are only tested.
   each shut folder that a preview came to. All of it is printed unless the exit code is 3, and the
   code is 0 only if nothing is held and there's no problem. What a line says, including which rule
   it quotes, is only tested, and so is the printed list of changes.
+- **Failures.** An error ends a run with 2 or 3, and with 2 only before work on the archive begins.
 - **The journal comes first.** Before any chmod, a record of that change, with each name and its old
   mode, has been added to the journal and synced, and the chmod sets the recorded mode. Working out
   the old mode of a folder that was opened, encoding a record and reading it back are only tested.
@@ -116,9 +119,10 @@ wanted for each name. Finding those and matching the rules are only tested.
 
 **Checked at run time**
 - Just before a chmod, the file has to be the one that was surveyed, with the same mode and links.
-  It's proved that no chmod skips that check. Afterward the file has to have the new mode, except
-  that a shut top is just opened. A file or folder that its owner can't read has to be changed by
-  name, so another that takes its name in that instant is reported, but has been changed.
+  It's proved that no chmod skips that check, but only tested that it looks at the right file and
+  at each of its names. Afterward the file has to have the new mode, except that a shut top is just
+  opened. A file or folder that its owner can't read has to be changed by name, so another that
+  takes its name in that instant is reported, but has been changed.
 - The program may only edit ARCHIVE and the journal.
 
 **Only tested**
@@ -127,6 +131,7 @@ wanted for each name. Finding those and matching the rules are only tested.
   other owners and groups. It runs as root or as an ordinary account.
 - Resume and undo: on those archives after up to four kills or power cuts in a row, on a fixed one
   after simulated kills, power cuts and disk failures, and after a real kill.
+- Undo after modes were changed by hand between runs, and with a journal that's damaged or cut short.
 - That no symbolic link is followed, even one that's swapped in during a run.
 - Two runs at once.
 
