@@ -7,6 +7,23 @@
   gained a name since the repair isn't restored until that name is removed.
 - **May a rule shut the archivist out of a folder, as `000` does?** We say yes. "Locking itself out"
   is taken to be about the tool, which shuts such a folder last, and opens it again when it has to.
+- **Should `apply` go ahead when a rule decides nothing?** It does, lists the rule, and exits with 0.
+  So with `644 755 .` and a misspelled `600 700 contarcts`, the contracts become readable by all. It
+  could refuse, or exit with 1, but then a rule for a folder that doesn't exist yet would too.
+- **Should undo leave a file that was written again since the repair?** It goes by path, inode number
+  and mode, and ext4 reuses inode numbers at once. So a new 644 file in place of one that went from
+  666 to 644 is made 666. Checking its time of last change would stop that, but would also leave
+  every file that was only edited.
+- **Should a finished undo close its journal?** It doesn't. If I undo, set a file to its rule's mode
+  by hand or with another repair, and run the old undo again, the file gets its old mode back.
+- **Should a journal with a torn end need my consent?** Undo and resume drop the end, warn and can
+  exit with 0, as a power cut needs. A copy that was cut short is then undone only in part, and with
+  no warning if the cut falls just between two lines.
+- **Should a repair hold a file that undo couldn't put back?** It doesn't in one case: a rule such as
+  `000` for a hard-linked file in a `1777` folder. Undo reports it until that folder has another mode.
+- **Should a new `apply` notice that another run left folders open?** It can't without a mark in the
+  archive, so it takes the open mode for the folder's own. That happens after an interruption, and to
+  a shut top when two repairs start at once. Only the owner gains access by it.
 
 ## Rules that must always hold
 1. No mode is changed until the old one is safely in the journal, so an interrupted run can be
@@ -45,7 +62,8 @@
   refused, unless the damage also hides where the last line began, and so passes for a torn line.
 - Once a folder can't be entered, Linux refuses a path through it, such as `.` or
   `archive/../journal`. A run that has started isn't affected, but the next needs another path.
-- Runs that share a journal or an archive wait for each other. A preview doesn't wait.
+- Runs that share a journal or an archive wait for each other, except to open a shut top. A preview
+  doesn't wait, and nor does a run on a folder inside another run's archive.
 - Where a whole disk can't be synced, as on a network share or before Linux 5.17, the report says so.
   A later resume or undo there also shuts a folder that has just the mode that the run opened it with.
 - The report shows control characters, and bytes that aren't UTF-8, as `\xNN`.
