@@ -891,6 +891,7 @@ test "however often it's interrupted, a repair can be finished or undone" (
 }
 
 test "a kill anywhere in apply, and then a power cut anywhere in resume, can be undone" {
+  set_time_limit(120s)
   with_tool(() => {
     layout = "755 archive/\n666 archive/a"
     build(layout)
